@@ -1,0 +1,18 @@
+# Notes
+
+## Open questions
+- **May a placeholder count barred nodes?** SPEC.md says that nothing in a barred branch appears, and
+  also that the counts add up to the size of the original tree. Both hold only if barred nodes are
+  counted, so they are, together with the other hidden nodes. A reader can therefore learn that
+  something is there, and how large it is. A caller for whom that's a secret has to leave those
+  nodes out of the tree.
+- **What are a match's neighbors?** They're taken to be its siblings before and after it, and its
+  descendants down to some level. An ancestor gets no neighbors of its own.
+
+## Rules that must always hold
+1. Every match outside a barred branch is shown, and every node that's shown has all of its ancestors.
+2. Nodes stay under the same parents, and siblings stay in their original order.
+3. Nothing in a barred branch appears, even as context or inside a branch that's kept whole.
+4. The nodes shown plus the counts in the placeholders equal the size of the original tree.
+5. Each run of hidden siblings becomes exactly one placeholder, in the place where the run was.
+6. Each node's mark says truly why it's there, and no node is shown without a reason.
