@@ -1,0 +1,79 @@
+// The one form of tree that the package takes and returns, and the ways to make it from a caller's
+// own. It's a flat list, so that no depth of nesting can overflow the stack.
+
+part of tree_filter
+
+// A node, and how many ancestors it has.
+pub data Row<Node> { depth: Size, node: Node }
+
+// A tree with any number of roots. Its rows are in reading order: each node is followed by its
+// descendants, and then by its next sibling. A node's index in `rows` is called its position.
+pub type Tree<Node> { pub readonly rows: List<Row<Node>> }
+  claim is_tree(@rows)
+
+// The row at this position is too deep for any row above it to be its parent.
+pub data NoParent { position: Size }
+
+NoParent is Shown {
+  fn text(self) -> Text { "row {@position} skips a level, so it has no parent" }
+}
+
+// Makes a tree from nodes that are already in reading order, such as the lines of an outline.
+pub fn Tree.from_rows(take rows: List<Row<Node>>) -> Tree<Node> fails NoParent {
+  claim succeeds == is_tree(old rows)
+  claim if succeeds { identical(result.rows, old rows) }
+
+  for position, row in rows {
+    deepest = if position == 0 { 0 } else { rows[position - 1].depth + 1 }
+    if row.depth > deepest { fail NoParent { position } }
+  }
+
+  Tree { rows }
+}
+
+// Makes a tree from nodes that hold their children in a list. It borrows them, and copies none.
+pub fn Tree.from_nested<Node>(roots: [Node], children: fn(Node) -> [Node]) -> Tree<read Node> {
+  var rows = List<Row<read Node>>(), pending = List<Row<read Node>>()
+  for root in reverse roots {
+    invariant can_follow(pending, 0)
+
+    pending.push(Row { depth: 0, node: root })
+  }
+
+  while pending.pop() is some(row) {
+    invariant is_tree(rows) and can_follow(pending, deepest_after(rows))
+
+    for child in reverse children(row.node) {
+      invariant can_follow(pending, row.depth + 1)
+
+      pending.push(Row { depth: row.depth + 1, node: child })
+    }
+
+    rows.push(row)
+  }
+
+  Tree { rows }
+}
+
+// The number of nodes.
+pub fn Tree.size(self) -> Size { @rows.size }
+
+// Every row is a root, or has a parent above it.
+pub spec fn is_tree<Node>(rows: [Row<Node>]) -> Bool {
+  every at in 0..rows.size {
+    rows[at].depth <= if at == 0 { 0 } else { rows[at - 1].depth + 1 }
+  }
+}
+
+// The greatest depth that the next row may have.
+spec fn deepest_after<Node>(rows: [Row<Node>]) -> Int {
+  if rows.last() is some(last) { last.depth + 1 } else { 0 }
+}
+
+// Whether a stack of rows starts no deeper than this, and never descends as it's popped.
+spec fn can_follow<Node>(pending: [Row<Node>], deepest: Int) -> Bool {
+  every at in 0..pending.size {
+    pending[at].depth <= deepest
+      and every below in 0..at { pending[below].depth <= pending[at].depth }
+  }
+}
