@@ -55,6 +55,51 @@ pub fn Tree.from_nested<Node>(roots: [Node], children: fn(Node) -> [Node]) -> Tr
   Tree { rows }
 }
 
+// Following the links from this id leads back to it.
+pub data Cycle<Id: Owned> { id: Id }
+
+Cycle<Id> is Shown {
+  fn text(self) -> Text { "a node is its own ancestor, so the links don't form a tree" }
+}
+
+// Makes a tree of ids, for nodes that are kept in a table or an arena. An id that has several
+// parents appears under each of them. If `children` fails, so does this.
+pub fn Tree.from_links<Node: Key + Copy + Owned, E>(
+  roots: [Node],
+  children: fn(Node) -> List<Node> fails E,
+) -> Tree<Node> fails Cycle<Node> | E {
+  var rows = List<Row<Node>>(), pending = List<Row<Node>>()
+
+  // These both hold the ids from a root down to the latest row.
+  var path = List<Node>(), on_path = Set<Node>()
+
+  for root in reverse roots {
+    invariant can_follow(pending, 0)
+
+    pending.push(Row { depth: 0, node: root })
+  }
+
+  while pending.pop() is some(row) {
+    invariant is_tree(rows) and can_follow(pending, deepest_after(rows))
+
+    for finished in path[row.depth..] { _ = on_path.swap_remove(finished) }
+    path.truncate(row.depth)
+    if on_path.has(row.node) { fail Cycle { id: row.node } }
+    on_path.add(row.node)
+    path.push(row.node)
+
+    for child in reverse children(row.node) {
+      invariant can_follow(pending, row.depth + 1)
+
+      pending.push(Row { depth: row.depth + 1, node: child })
+    }
+
+    rows.push(row)
+  }
+
+  Tree { rows }
+}
+
 // The number of nodes.
 pub fn Tree.size(self) -> Size { @rows.size }
 

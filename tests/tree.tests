@@ -1,4 +1,4 @@
-import tree_filter { NoParent, Row, Tree }
+import tree_filter { Cycle, NoParent, Row, Tree }
 
 data Topic { id: Int, subtopics: List<Topic> = [] }
 
@@ -30,4 +30,55 @@ test "nodes that can't be copied are borrowed" {
   tickets: List<Ticket> = [Ticket { number: 1, parts: [Ticket { number: 2, parts: [] }] }]
   tree = Tree.from_nested(tickets, ticket => ticket.parts)
   expect tree.rows.map(row => row.node.number) == [1, 2]
+}
+
+// There are few ids, so that generated links often share a child or form a cycle.
+type Id = Int where 0 <= it <= 4
+
+fn linked_from(parent: Int, links: [(Id, Id)]) -> List<Int> {
+  Set.of(links).filter(link => link.0 == parent).map(link => Int(link.1))
+}
+
+// With five ids, a path of six has to repeat one.
+fn has_path(start: Int, length: Int, links: [(Id, Id)]) -> Bool {
+  length == 1 or linked_from(start, links).any(child => has_path(child, length - 1, links))
+}
+
+fn expanded(id: Int, links: [(Id, Id)]) -> Topic {
+  Topic { id, subtopics: linked_from(id, links).map(child => expanded(child, links)) }
+}
+
+test "links give the same tree as nesting, unless they loop" (
+  roots: List<Id>,
+  links: List<(Id, Id)>,
+) {
+  ids = roots.map(id => Int(id))
+  if ids.any(root => has_path(root, 6, links)) {
+    expect Tree.from_links(ids, id => linked_from(id, links)) fails Cycle { .. }
+  } else {
+    tree = Tree.from_links(ids, id => linked_from(id, links))
+    expect tree.rows == reading_order(ids.map(root => expanded(root, links)), 0)
+  }
+}
+
+test "an id with two parents appears under each" {
+  links: List<(Id, Id)> = [(0, 1), (0, 2), (1, 3), (2, 3)]
+  tree = Tree.from_links([0], id => linked_from(id, links))
+  expect tree.rows.map(row => row.node) == [0, 1, 3, 2, 3]
+}
+
+test "a cycle is reported by an id that's on it" {
+  links: List<(Id, Id)> = [(0, 1), (1, 2), (2, 3), (3, 1)]
+  expect Tree.from_links([0], id => linked_from(id, links)) fails Cycle { id: 1 }
+}
+
+data Unreadable { folder: Text }
+
+fn list_folder(folder: Str) -> List<Text> {
+  if folder == "home" { ["locked"] } else { fail Unreadable { folder } }
+}
+
+test "a failure to list the children reaches the caller" {
+  roots: List<Text> = ["home"]
+  expect Tree.from_links(roots, list_folder) fails Unreadable { folder: "locked" }
 }
