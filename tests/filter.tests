@@ -1,0 +1,66 @@
+import tree_filter { Row, Tree, Verdict }
+
+// Reads a tree such as "a .b+ ..c!". A dot is one level, + keeps a node and ! bars it.
+fn parsed(outline: Str) -> Tree<Str> {
+  Tree.from_rows(outline.words()
+    .map(word => Row { depth: word.count("."), node: word.trim_chars(".") }))
+}
+
+fn by_suffix(name: Str) -> Verdict {
+  if name.ends_with("+") { :keep } else if name.ends_with("!") { :bar } else { :skip }
+}
+
+// Writes each node with its reason, and each placeholder as [siblings/nodes].
+fn filtered(outline: Str) -> Text {
+  words = parsed(outline).filter(by_suffix).rows.map(row => {
+    label = match row.node {
+      :kept(kept) => "{kept.node.trim_chars(ascii_set("+!"))}:{kept.reason}"
+      :hidden(run) => "[{run.siblings}/{run.nodes}]"
+    }
+
+    ".".repeat(row.depth) + label
+  })
+
+  words.join(" ")
+}
+
+test "a match comes with the path to it" {
+  expect filtered("a .b ..c+") == "a:ancestor .b:ancestor ..c:matched"
+  expect filtered("a+ .b ..c+") == "a:matched .b:ancestor ..c:matched"
+}
+
+test "each run of hidden siblings is one placeholder, which counts their descendants too" {
+  expect filtered("a .b ..c .d .e+ ..f .g h i")
+    == "a:ancestor .[2/3] .e:matched ..[1/1] .[1/1] [2/2]"
+}
+
+test "a tree with no match is one placeholder, and an empty tree stays empty" {
+  expect filtered("a .b c") == "[2/3]"
+  expect filtered("") == ""
+}
+
+test "a match in a barred branch is hidden, and brings no ancestors" {
+  expect filtered("a .b! ..c+") == "[1/3]"
+  expect filtered("a! .b+ c d+") == "[2/3] d:matched"
+}
+
+test "the test sees each node once, in order, and nothing below a barred one" {
+  var seen = List<Text>()
+  _ = parsed("a .b! ..c ...d! ..e .f+ g").filter(name => {
+    seen.push(name)
+    by_suffix(name)
+  })
+
+  expect seen == ["a", "b!", "f+", "g"]
+}
+
+data Canceled { at: Text }
+
+test "the test's failure reaches the caller" {
+  tree = parsed("a .b .c")
+  expect tree.filter(name => if name == "a" {
+    :keep
+  } else {
+    fail Canceled { at: name }
+  }) fails Canceled { at: "b" }
+}
