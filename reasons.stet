@@ -3,29 +3,42 @@
 
 // What the caller's test says about a node.
 pub type Verdict =
-  | keep  // It's a match.
-  | skip  // It's no match, but it may be shown for the sake of one.
-  | bar   // Neither it nor anything below it may be shown.
+  | keep         // It's a match.
+  | keep_branch  // It's a match, and all that's below it is shown too, unless it's barred.
+  | skip         // It's no match, but it may be shown for the sake of one.
+  | bar          // Neither it nor anything below it may be shown.
 
 // Why a node is shown. If several reasons apply, it has the first of them.
 pub type Reason =
-  | matched   // The test kept it.
-  | ancestor  // There's a match below it.
+  | matched     // The test kept it.
+  | ancestor    // There's a match below it.
+  | in_branch   // The test kept the whole branch of one of its ancestors.
+  | descendant  // It's context, at most `below` levels under a match.
+
+// The neighbors to show with each match.
+pub data Context {
+  below: Size = 0,  // This many levels of its descendants.
+}
 
 // Returns each node's reason, or none for a node that's hidden.
-pub fn reasons(depths: [Size], verdicts: [Verdict]) -> List<Reason?> {
+pub fn reasons(depths: [Size], verdicts: [Verdict], context: Context) -> List<Reason?> {
   require depths.size == verdicts.size
 
   matches = verdicts.map(is_match)
   ancestors = ancestors_of(matches, depths)
+  in_branches = descendants_of(verdicts.map(verdict => verdict is :keep_branch), depths, none)
+  descendants = descendants_of(matches, depths, context.below)
   List.filled_by(depths.size, at => {
+    if verdicts[at] is :bar { return none }
     if matches[at] { return :matched }
     if ancestors[at] { return :ancestor }
+    if in_branches[at] { return :in_branch }
+    if descendants[at] { return :descendant }
     none
   })
 }
 
-fn is_match(verdict: Verdict) -> Bool { verdict is :keep }
+fn is_match(verdict: Verdict) -> Bool { verdict is :keep | :keep_branch }
 
 // Marks the nodes that have a chosen node somewhere below them.
 fn ancestors_of(chosen: [Bool], depths: [Size]) -> List<Bool> {
@@ -41,4 +54,23 @@ fn ancestors_of(chosen: [Bool], depths: [Size]) -> List<Bool> {
   }
 
   marks
+}
+
+// Marks the nodes that are below a chosen node, and no more than `levels` below it if that's given.
+fn descendants_of(chosen: [Bool], depths: [Size], levels: Size?) -> List<Bool> {
+  require chosen.size == depths.size
+
+  // `open` has the positions of the current node's chosen ancestors, with the nearest last.
+  var marks = List<Bool>(), open = List<Size>()
+  for at, depth in depths {
+    while open.last() is some(top) and depths[top] >= depth { _ = open.pop() }
+    marks.push(open.last() is some(nearest) and is_within(depth - depths[nearest], levels))
+    if chosen[at] { open.push(at) }
+  }
+
+  marks
+}
+
+fn is_within(distance: Int, limit: Size?) -> Bool {
+  if limit is some(most) { distance <= most } else { true }
 }

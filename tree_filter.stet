@@ -1,5 +1,5 @@
-// Cuts any tree down to its matches and the paths that lead to them, with counted placeholders for
-// whatever was hidden.
+// Cuts any tree down to its matches and the paths that lead to them, with optional context and
+// counted placeholders for whatever was hidden.
 
 pub module
 
@@ -9,6 +9,7 @@ import ./reasons
 
 pub type Verdict = reasons.Verdict
 pub type Reason = reasons.Reason
+pub type Context = reasons.Context
 
 // A node of a filtered tree.
 pub type Entry<Node> = kept(Kept<Node>) | hidden(Placeholder)
@@ -28,13 +29,17 @@ pub fn Entry.count(self) -> Size {
   }
 }
 
-// Returns the matches and their ancestors, with a placeholder for each run of hidden siblings.
+// Returns the matches, their ancestors and their context, with a placeholder for each run of hidden
+// siblings.
 //
 // The test is called once for each node, in reading order, but never below a node that it barred.
 // If it fails, so does this.
-pub fn Tree.filter<Node: Copy, E>(self, test: fn(Node) -> Verdict fails E) -> Tree<Entry<Node>>
-    fails E {
-  @cut(reasons.reasons(@depths(), @verdicts(test)))
+pub fn Tree.filter<Node: Copy, E>(
+  self,
+  test: fn(Node) -> Verdict fails E,
+  context: Context = Context {},
+) -> Tree<Entry<Node>> fails E {
+  @cut(reasons.reasons(@depths(), @verdicts(test), context))
 }
 
 fn Tree.depths(self) -> List<Size> { @rows.map(row => row.depth) }

@@ -1,20 +1,23 @@
-import tree_filter { Row, Tree, Verdict }
+import tree_filter { Context, Row, Tree, Verdict }
 
-// Reads a tree such as "a .b+ ..c!". A dot is one level, + keeps a node and ! bars it.
+// Reads a tree such as "a .b+ ..c!". A dot is one level, + keeps a node, * keeps its branch and !
+// bars it.
 fn parsed(outline: Str) -> Tree<Str> {
   Tree.from_rows(outline.words()
     .map(word => Row { depth: word.count("."), node: word.trim_chars(".") }))
 }
 
 fn by_suffix(name: Str) -> Verdict {
-  if name.ends_with("+") { :keep } else if name.ends_with("!") { :bar } else { :skip }
+  if name.ends_with("+") { return :keep }
+  if name.ends_with("*") { return :keep_branch }
+  if name.ends_with("!") { :bar } else { :skip }
 }
 
 // Writes each node with its reason, and each placeholder as [siblings/nodes].
-fn filtered(outline: Str) -> Text {
-  words = parsed(outline).filter(by_suffix).rows.map(row => {
+fn filtered(outline: Str, context: Context = Context {}) -> Text {
+  words = parsed(outline).filter(by_suffix, context).rows.map(row => {
     label = match row.node {
-      :kept(kept) => "{kept.node.trim_chars(ascii_set("+!"))}:{kept.reason}"
+      :kept(kept) => "{kept.node.trim_chars(ascii_set("+*!"))}:{kept.reason}"
       :hidden(run) => "[{run.siblings}/{run.nodes}]"
     }
 
@@ -42,6 +45,20 @@ test "a tree with no match is one placeholder, and an empty tree stays empty" {
 test "a match in a barred branch is hidden, and brings no ancestors" {
   expect filtered("a .b! ..c+") == "[1/3]"
   expect filtered("a! .b+ c d+") == "[2/3] d:matched"
+}
+
+test "a branch that's kept is shown whole, apart from what's barred" {
+  expect filtered("a* .b ..c .d! ..e .f g")
+    == "a:matched .b:in_branch ..c:in_branch .[1/2] .f:in_branch [1/1]"
+}
+
+test "a match in a kept branch is still marked as one, with its path" {
+  expect filtered("a* .b ..c+ ...d") == "a:matched .b:ancestor ..c:matched ...d:in_branch"
+}
+
+test "context below a match is counted from the nearest one, and leaves out what's barred" {
+  expect filtered("a+ .b ..c .d! .e ..f+ ...g ....h", Context { below: 1 })
+    == "a:matched .b:descendant ..[1/1] .[1/1] .e:ancestor ..f:matched ...g:descendant ....[1/1]"
 }
 
 test "the test sees each node once, in order, and nothing below a barred one" {

@@ -1,30 +1,38 @@
 // Compares the package with a slow model, which recurses over nested nodes.
-import tree_filter { Entry, Kept, Placeholder, Reason, Row, Tree, Verdict }
+import tree_filter { Context, Entry, Kept, Placeholder, Reason, Row, Tree, Verdict }
 
 data Topic { id: Size, verdict: Verdict, subtopics: List<Topic> = [] }
 
 fn size_of(topic: Topic) -> Size { 1 + topic.subtopics.sum(size_of) }
 
-fn is_hit(topic: Topic) -> Bool { topic.verdict == :keep }
+fn is_hit(topic: Topic) -> Bool { topic.verdict == :keep or topic.verdict == :keep_branch }
 
 fn has_hit(topic: Topic) -> Bool {
   topic.verdict != :bar and (is_hit(topic) or topic.subtopics.any(has_hit))
 }
 
-fn reason_for(topic: Topic) -> Reason? {
+// `above` has the topic's ancestors, with the root first.
+fn reason_for(topic: Topic, above: [Topic], context: Context) -> Reason? {
   if topic.verdict == :bar { return none }
   if is_hit(topic) { return :matched }
   if has_hit(topic) { return :ancestor }
+  if above.any(each => each.verdict == :keep_branch) { return :in_branch }
+  if above.last_items(context.below).any(is_hit) { return :descendant }
   none
 }
 
-fn model(family: [Topic], depth: Size) -> List<Row<Entry<Size>>> {
+fn model(family: [Topic], above: [Topic], context: Context) -> List<Row<Entry<Size>>> {
+  depth = above.size
   var rows = List<Row<Entry<Size>>>()
-  for run in family.chunks_by(topic => if reason_for(topic) is none { -1 } else { topic.id }) {
+  for run in family.chunks_by(topic => if reason_for(topic, above, context) is none {
+    -1
+  } else {
+    topic.id
+  }) {
     first = run[0]
-    if reason_for(first) is some(reason) {
+    if reason_for(first, above, context) is some(reason) {
       rows.push(Row { depth, node: :kept(Kept { node: first.id, reason, position: first.id }) })
-      rows.append(model(first.subtopics, depth + 1))
+      rows.append(model(first.subtopics, above + [first], context))
     } else {
       hidden = Placeholder { siblings: run.size, nodes: run.sum(size_of), position: first.id }
       rows.push(Row { depth, node: :hidden(hidden) })
@@ -40,38 +48,43 @@ fn add(edit family: List<Topic>, depth: Size, take topic: Topic) {
   add(edit family[family.size - 1].subtopics, depth - 1, topic)
 }
 
-fn agrees(depths: [Size], verdicts: [Verdict]) -> Bool {
+fn agrees(depths: [Size], verdicts: [Verdict], context: Context) -> Bool {
   var roots = List<Topic>(), rows = List<Row<Size>>()
   for id, depth in depths {
     add(edit roots, depth, Topic { id, verdict: verdicts[id] })
     rows.push(Row { depth, node: id })
   }
 
-  Tree.from_rows(rows).filter(id => verdicts[id]).rows == model(roots, 0)
+  Tree.from_rows(rows).filter(id => verdicts[id], context).rows == model(roots, [], context)
 }
 
 // Tries these nodes, and every way to add up to `room` more.
-fn try_all(depths: List<Size>, verdicts: List<Verdict>, room: Size) {
-  expect agrees(depths, verdicts)
+fn try_all(depths: List<Size>, verdicts: List<Verdict>, room: Size, context: Context) {
+  expect agrees(depths, verdicts, context)
   if room == 0 { return }
   deepest = if depths.last() is some(last) { last + 1 } else { 0 }
   for depth in 0..=deepest {
-    for verdict in Verdict.all { try_all(depths + [depth], verdicts + [verdict], room - 1) }
+    for verdict in Verdict.all {
+      try_all(depths + [depth], verdicts + [verdict], room - 1, context)
+    }
   }
 }
 
-test "every tree of up to five nodes agrees with the model" { try_all([], [], 5) }
+test "every tree of up to five nodes agrees with the model" {
+  try_all([], [], 5, Context { below: each(0, 1, 2) })
+}
 
 // Most generated nodes are skipped, so that there are long runs between the matches.
-type Climb = Int where 0 <= it <= 3
-data Step { climb: Climb, is_tested: Bool, verdict: Verdict }
+type Few = Int where 0 <= it <= 3
+data Step { climb: Few, is_tested: Bool, verdict: Verdict }
 
-test "larger trees agree with the model" (steps: List<Step>) {
+test "larger trees agree with the model" (steps: List<Step>, below: Few) {
   var depths = List<Size>(), next: Size = 0
   for step in steps {
     depths.push(max(next - step.climb, 0))
     next = depths[depths.size - 1] + 1
   }
 
-  expect agrees(depths, steps.map(step => if step.is_tested { step.verdict } else { :skip }))
+  verdicts: List<Verdict> = steps.map(step => if step.is_tested { step.verdict } else { :skip })
+  expect agrees(depths, verdicts, Context { below })
 }
