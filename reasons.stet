@@ -14,10 +14,13 @@ pub type Reason =
   | ancestor    // There's a match below it.
   | in_branch   // The test kept the whole branch of one of its ancestors.
   | descendant  // It's context, at most `below` levels under a match.
+  | sibling     // It's context, one of the nearest siblings before or after a match.
 
-// The neighbors to show with each match.
+// The neighbors to show with each match. A barred sibling doesn't use up one of their places.
 pub data Context {
-  below: Size = 0,  // This many levels of its descendants.
+  before: Size = 0,  // This many of the siblings before it.
+  after: Size = 0,   // This many of the siblings after it.
+  below: Size = 0,   // This many levels of its descendants.
 }
 
 // Returns each node's reason, or none for a node that's hidden.
@@ -28,12 +31,15 @@ pub fn reasons(depths: [Size], verdicts: [Verdict], context: Context) -> List<Re
   ancestors = ancestors_of(matches, depths)
   in_branches = descendants_of(verdicts.map(verdict => verdict is :keep_branch), depths, none)
   descendants = descendants_of(matches, depths, context.below)
+  later = siblings_after(depths, verdicts, context.after)
+  earlier = siblings_before(depths, verdicts, context.before)
   List.filled_by(depths.size, at => {
     if verdicts[at] is :bar { return none }
     if matches[at] { return :matched }
     if ancestors[at] { return :ancestor }
     if in_branches[at] { return :in_branch }
     if descendants[at] { return :descendant }
+    if earlier[at] or later[at] { return :sibling }
     none
   })
 }
@@ -73,4 +79,33 @@ fn descendants_of(chosen: [Bool], depths: [Size], levels: Size?) -> List<Bool> {
 
 fn is_within(distance: Int, limit: Size?) -> Bool {
   if limit is some(most) { distance <= most } else { true }
+}
+
+// Marks the nodes that follow a match among their siblings, with fewer than `count` siblings in
+// between that aren't barred.
+fn siblings_after(depths: [Size], verdicts: [Verdict], count: Size) -> List<Bool> {
+  require depths.size == verdicts.size
+
+  // `places` says how many more siblings to mark at each depth, down to the current one.
+  var marks = List<Bool>(), places = List<Size>()
+  for at, depth in depths {
+    places.truncate(depth + 1)
+    places.grow_to(depth + 1, 0)
+    marks.push(places[depth] > 0)
+    if is_match(verdicts[at]) {
+      places[depth] = count
+    } else if verdicts[at] is not :bar and places[depth] > 0 {
+      places[depth] -= 1
+    }
+  }
+
+  marks
+}
+
+// Two nodes are siblings if they have the same depth and nothing between them is shallower. That
+// holds in either direction, so the same pass can read the tree backward.
+fn siblings_before(depths: [Size], verdicts: [Verdict], count: Size) -> List<Bool> {
+  require depths.size == verdicts.size
+
+  siblings_after(depths.reversed(), verdicts.reversed(), count).reversed()
 }

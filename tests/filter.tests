@@ -61,6 +61,35 @@ test "context below a match is counted from the nearest one, and leaves out what
     == "a:matched .b:descendant ..[1/1] .[1/1] .e:ancestor ..f:matched ...g:descendant ....[1/1]"
 }
 
+test "siblings are shown on each side of a match, without their children" {
+  expect filtered("a b .c d+ e .f g h", Context { before: 1, after: 2 })
+    == "[1/1] b:sibling .[1/1] d:matched e:sibling .[1/1] g:sibling [1/1]"
+}
+
+test "cousins and an ancestor's siblings aren't context" {
+  expect filtered("a .b c .d+ e .f", Context { before: 9, after: 9 })
+    == "[1/2] c:ancestor .d:matched [1/2]"
+}
+
+test "a barred sibling is never context, and the next one takes its place" {
+  expect filtered("a b c! d+ e! .f g h", Context { before: 1, after: 1 })
+    == "[1/1] b:sibling [1/1] d:matched [1/2] g:sibling [1/1]"
+}
+
+test "a node that's context for two matches is shown once, with its first reason" {
+  expect filtered("a+ b c+ d .e+ .f", Context { before: 2, after: 2 })
+    == "a:matched b:sibling c:matched d:ancestor .e:matched .f:sibling"
+
+  expect filtered("a+ .b+ .c", Context { after: 1, below: 1 })
+    == "a:matched .b:matched .c:descendant"
+}
+
+test "the largest context shows every neighbor" {
+  most: Size = 1 << 56
+  expect filtered("a b+ .c ..d e", Context { before: most, after: most, below: most })
+    == "a:sibling b:matched .c:descendant ..d:descendant e:sibling"
+}
+
 test "the test sees each node once, in order, and nothing below a barred one" {
   var seen = List<Text>()
   _ = parsed("a .b! ..c ...d! ..e .f+ g").filter(name => {

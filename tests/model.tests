@@ -11,26 +11,34 @@ fn has_hit(topic: Topic) -> Bool {
   topic.verdict != :bar and (is_hit(topic) or topic.subtopics.any(has_hit))
 }
 
+fn is_beside_hit(topic: Topic, family: [Topic], context: Context) -> Bool {
+  allowed = family.filter(each => each.verdict != :bar)
+  earlier = allowed.filter(each => each.id < topic.id)
+  later = allowed.filter(each => each.id > topic.id)
+  earlier.last_items(context.after).any(is_hit) or later.first_items(context.before).any(is_hit)
+}
+
 // `above` has the topic's ancestors, with the root first.
-fn reason_for(topic: Topic, above: [Topic], context: Context) -> Reason? {
+fn reason_for(topic: Topic, family: [Topic], above: [Topic], context: Context) -> Reason? {
   if topic.verdict == :bar { return none }
   if is_hit(topic) { return :matched }
   if has_hit(topic) { return :ancestor }
   if above.any(each => each.verdict == :keep_branch) { return :in_branch }
   if above.last_items(context.below).any(is_hit) { return :descendant }
+  if is_beside_hit(topic, family, context) { return :sibling }
   none
 }
 
 fn model(family: [Topic], above: [Topic], context: Context) -> List<Row<Entry<Size>>> {
   depth = above.size
   var rows = List<Row<Entry<Size>>>()
-  for run in family.chunks_by(topic => if reason_for(topic, above, context) is none {
+  for run in family.chunks_by(topic => if reason_for(topic, family, above, context) is none {
     -1
   } else {
     topic.id
   }) {
     first = run[0]
-    if reason_for(first, above, context) is some(reason) {
+    if reason_for(first, family, above, context) is some(reason) {
       rows.push(Row { depth, node: :kept(Kept { node: first.id, reason, position: first.id }) })
       rows.append(model(first.subtopics, above + [first], context))
     } else {
@@ -71,14 +79,14 @@ fn try_all(depths: List<Size>, verdicts: List<Verdict>, room: Size, context: Con
 }
 
 test "every tree of up to five nodes agrees with the model" {
-  try_all([], [], 5, Context { below: each(0, 1, 2) })
+  try_all([], [], 5, Context { before: each(0, 1, 2), after: each(0, 1, 2), below: each(0, 1, 2) })
 }
 
 // Most generated nodes are skipped, so that there are long runs between the matches.
 type Few = Int where 0 <= it <= 3
 data Step { climb: Few, is_tested: Bool, verdict: Verdict }
 
-test "larger trees agree with the model" (steps: List<Step>, below: Few) {
+test "larger trees agree with the model" (steps: List<Step>, before: Few, after: Few, below: Few) {
   var depths = List<Size>(), next: Size = 0
   for step in steps {
     depths.push(max(next - step.climb, 0))
@@ -86,5 +94,5 @@ test "larger trees agree with the model" (steps: List<Step>, below: Few) {
   }
 
   verdicts: List<Verdict> = steps.map(step => if step.is_tested { step.verdict } else { :skip })
-  expect agrees(depths, verdicts, Context { below })
+  expect agrees(depths, verdicts, Context { before, after, below })
 }
