@@ -69,7 +69,7 @@ fn descendants_of(chosen: [Bool], depths: [Size], levels: Size?) -> List<Bool> {
   // `open` has the positions of the current node's chosen ancestors, with the nearest last.
   var marks = List<Bool>(), open = List<Size>()
   for at, depth in depths {
-    while open.last() is some(top) and depths[top] >= depth { _ = open.pop() }
+    while open.last() is some(top) and depths[top] >= depth { open.pop() }
     marks.push(open.last() is some(nearest) and is_within(depth - depths[nearest], levels))
     if chosen[at] { open.push(at) }
   }

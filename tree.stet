@@ -100,6 +100,32 @@ pub fn Tree.from_links<Node: Key + Copy + Owned, E>(
   Tree { rows }
 }
 
+// Rebuilds the tree in a nested type of the caller's, and returns its roots. `build` is given each
+// node with its finished children in order, starting with the last row.
+pub fn Tree.to_nested<Node, Built>(
+  self,
+  build: fn(Node, take List<Built>) -> Built,
+) -> List<Built> {
+  // These are waiting for their parents, with the earliest in reading order last.
+  var finished = List<Row<Built>>()
+  for row in reverse @rows {
+    children = take_from_depth(edit finished, row.depth + 1)
+    finished.push(Row { depth: row.depth, node: build(row.node, children) })
+  }
+
+  take_from_depth(edit finished, 0)
+}
+
+// Pops nodes until the top of the stack is shallower than `depth`.
+fn take_from_depth<Node>(edit stack: List<Row<Node>>, depth: Int) -> List<Node> {
+  var nodes = List<Node>()
+  while stack.last() is some(top) and top.depth >= depth and stack.pop() is some(row) {
+    nodes.push(row.node)
+  }
+
+  nodes
+}
+
 // The number of nodes.
 pub fn Tree.size(self) -> Size { @rows.size }
 

@@ -24,6 +24,13 @@ test "nested nodes are listed in reading order" (topics: List<Topic>) {
     == reading_order(topics, 0)
 }
 
+test "nested nodes can be rebuilt as they were" (topics: List<Topic>) {
+  tree = Tree.from_nested(topics, topic => topic.subtopics)
+  rebuilt: List<Topic> =
+    tree.to_nested((topic, take subtopics) => Topic { id: topic.id, subtopics })
+  expect rebuilt == topics
+}
+
 unique type Ticket { number: Int, parts: List<Ticket> }
 
 test "nodes that can't be copied are borrowed" {
