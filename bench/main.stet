@@ -1,0 +1,40 @@
+// Times each call on trees of ten million nodes, in three shapes.
+import tree_filter { Context, Tree }
+
+const size = 10_000_000
+
+data Item { id: Int, items: List<Item> }
+
+// Numbers the nodes level by level, and gives each one up to `width` children.
+fn children(id: Int, width: Int) -> List<Int> {
+  first = id * width + 1
+  List.filled_by(min(max(size - first, 0), width), offset => first + offset)
+}
+
+fn timed<Result, E>(title: Str, work: fn() -> Result fails E) -> Result fails E {
+  start = Clock.monotonic()
+  done = work()
+  Console.print("  {title}: {(Clock.monotonic() - start).ms()} ms")
+  done
+}
+
+fn main() {
+  context = Context { before: 2, after: 2, below: 1 }
+  for width in [1, 10, size] {
+    Console.print("{width} children for each node")
+    ids = timed("from_links", () => Tree.from_links([0], id => children(id, width)))
+    items = timed("to_nested", () => {
+      roots: List<Item> = ids.to_nested((id, take items) => Item { id, items })
+      roots
+    })
+
+    tree = timed("from_nested", () => Tree.from_nested(items, item => item.items))
+    for step in [1000, 1] {
+      found = timed("filter, keeping 1 in {step}", () => {
+        tree.filter(item => if item.id % step == 0 { :keep } else { :skip }, context)
+      })
+
+      if found.rows.sum(row => row.node.count()) != size { panic("the counts don't add up") }
+    }
+  }
+}
