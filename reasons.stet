@@ -1,6 +1,10 @@
 // Decides which nodes are shown, and why. It sees a tree as two lists in reading order: each node's
 // depth, and its verdict, which is :bar for every node of a barred branch.
 
+part proofs/reasons
+
+import ./terms { allowed_at, are_near, is_above, is_hit, true_reason }
+
 // What the caller's test says about a node.
 pub type Verdict =
   | keep         // It's a match.
@@ -26,6 +30,8 @@ pub data Context {
 // Returns each node's reason, or none for a node that's hidden.
 pub fn reasons(depths: [Size], verdicts: [Verdict], context: Context) -> List<Reason?> {
   require depths.size == verdicts.size
+  claim result.size == depths.size
+  claim every at in 0..depths.size { result[at] == true_reason(depths, verdicts, context, at) }
 
   matches = verdicts.map(is_match)
   ancestors = ancestors_of(matches, depths)
@@ -49,12 +55,35 @@ fn is_match(verdict: Verdict) -> Bool { verdict is :keep | :keep_branch }
 // Marks the nodes that have a chosen node somewhere below them.
 fn ancestors_of(chosen: [Bool], depths: [Size]) -> List<Bool> {
   require chosen.size == depths.size
+  claim result.size == depths.size
+  claim every at in 0..depths.size {
+    result[at] == any low in at + 1..depths.size { chosen[low] and is_above(depths, at, low) }
+  }
 
   var marks = List.filled(depths.size, false)
 
   // Going backward, the next node that's shallower than this is an ancestor of a chosen one.
   var level: Size = 0
+  spec var witness = 0
   for at, depth in reverse depths {
+    invariant marks.size == depths.size
+    invariant every done in at..depths.size {
+      marks[done]
+        == any low in done + 1..depths.size { chosen[low] and is_above(depths, done, low) }
+    }
+
+    invariant level == 0
+      or (at <= witness < depths.size
+        and chosen[witness]
+        and every k in at..witness + 1 { depths[k] >= level })
+    invariant every low in at..depths.size {
+      if chosen[low] {
+        any k in at..low + 1 { depths[k] <= level }
+      }
+    }
+
+    prove if depth < level { is_above(depths, at, witness) }
+    spec witness = if chosen[at] { at } else { witness }
     marks[at] = depth < level
     if marks[at] or chosen[at] { level = depth }
   }
@@ -65,11 +94,40 @@ fn ancestors_of(chosen: [Bool], depths: [Size]) -> List<Bool> {
 // Marks the nodes that are below a chosen node, and no more than `levels` below it if that's given.
 fn descendants_of(chosen: [Bool], depths: [Size], levels: Size?) -> List<Bool> {
   require chosen.size == depths.size
+  claim result.size == depths.size
+  claim every at in 0..depths.size {
+    result[at] == any top in 0..at {
+      chosen[top] and is_above(depths, top, at) and is_at_most(depths[at] - depths[top], levels)
+    }
+  }
 
   // `open` has the positions of the current node's chosen ancestors, with the nearest last.
   var marks = List<Bool>(), open = List<Size>()
   for at, depth in depths {
-    while open.last() is some(top) and depths[top] >= depth { open.pop() }
+    invariant marks.size == at
+    invariant every done in 0..at {
+      marks[done] == any top in 0..done {
+        chosen[top]
+          and is_above(depths, top, done)
+          and is_at_most(depths[done] - depths[top], levels)
+      }
+    }
+
+    invariant is_chain(open, chosen, depths, at)
+    invariant every top in 0..at {
+      if chosen[top] and every k in top + 1..at { depths[k] > depths[top] } { open.has(top) }
+    }
+
+    while open.last() is some(top) and depths[top] >= depth {
+      invariant is_chain(open, chosen, depths, at)
+      invariant every high in 0..at {
+        if chosen[high] and is_above(depths, high, at) { open.has(high) }
+      }
+
+      open.pop()
+    }
+
+    prove every high in open { is_above(depths, high, at) }
     marks.push(open.last() is some(nearest) and is_within(depth - depths[nearest], levels))
     if chosen[at] { open.push(at) }
   }
@@ -85,10 +143,39 @@ fn is_within(distance: Int, limit: Size?) -> Bool {
 // between that aren't barred.
 fn siblings_after(depths: [Size], verdicts: [Verdict], count: Size) -> List<Bool> {
   require depths.size == verdicts.size
+  claim result.size == depths.size
+  claim every at in 0..depths.size {
+    result[at] == any hit in 0..at {
+      is_hit(verdicts, hit) and are_near(depths, verdicts, hit, at, count)
+    }
+  }
 
   // `places` says how many more siblings to mark at each depth, down to the current one.
   var marks = List<Bool>(), places = List<Size>()
   for at, depth in depths {
+    invariant marks.size == at
+    invariant every done in 0..at {
+      marks[done] == any hit in 0..done {
+        is_hit(verdicts, hit) and are_near(depths, verdicts, hit, done, count)
+      }
+    }
+
+    invariant every level in 0..places.size {
+      places[level] <= count
+        and (places[level] == 0 or any hit in 0..at {
+          is_open(depths, verdicts, hit, at)
+            and depths[hit] == level
+            and places[level] == count - allowed_at(depths, verdicts, level, hit + 1, at)
+        })
+    }
+
+    invariant every hit in 0..at {
+      if is_open(depths, verdicts, hit, at) {
+        depths[hit] < places.size
+          and places[depths[hit]] >= count - allowed_at(depths, verdicts, depths[hit], hit + 1, at)
+      }
+    }
+
     places.truncate(depth + 1)
     places.grow_to(depth + 1, 0)
     marks.push(places[depth] > 0)
@@ -106,6 +193,21 @@ fn siblings_after(depths: [Size], verdicts: [Verdict], count: Size) -> List<Bool
 // holds in either direction, so the same pass can read the tree backward.
 fn siblings_before(depths: [Size], verdicts: [Verdict], count: Size) -> List<Bool> {
   require depths.size == verdicts.size
+  claim result.size == depths.size
+  claim every at in 0..depths.size {
+    result[at] == any hit in at + 1..depths.size {
+      is_hit(verdicts, hit) and are_near(depths, verdicts, at, hit, count)
+    }
+  }
 
-  siblings_after(depths.reversed(), verdicts.reversed(), count).reversed()
+  marks = siblings_after(depths.reversed(), verdicts.reversed(), count)
+  prove every at in 0..depths.size {
+    marks[depths.size - 1 - at] == any hit in at + 1..depths.size {
+      is_hit(verdicts, hit) and are_near(depths, verdicts, at, hit, count)
+    }
+  } by {
+    hits_mirror(depths, verdicts, depths.reversed(), verdicts.reversed(), at, count)
+  }
+
+  marks.reversed()
 }

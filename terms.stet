@@ -1,0 +1,82 @@
+// The terms that the claims are written in. None of this is compiled.
+//
+// A node is named by its position in reading order, and a tree's shape is the list of its nodes'
+// depths. A node's descendants are the nodes that follow it for as long as they're deeper.
+
+import ./reasons { Context, Reason, Verdict }
+
+// Whether `top` is an ancestor of `at`.
+pub spec fn is_above(depths: [Size], top: Int, at: Int) -> Bool {
+  0 <= top < at < depths.size and every k in top + 1..at + 1 { depths[k] > depths[top] }
+}
+
+// Whether `first` is an earlier sibling of `second`.
+pub spec fn are_siblings(depths: [Size], first: Int, second: Int) -> Bool {
+  0 <= first < second < depths.size
+    and depths[first] == depths[second]
+    and every k in first + 1..second { depths[k] >= depths[first] }
+}
+
+// How many nodes in start..end are at this depth, and aren't barred.
+pub spec fn allowed_at(
+  depths: [Size],
+  verdicts: [Verdict],
+  depth: Int,
+  start: Int,
+  end: Int,
+) -> Int {
+  decreases max(end - start, 0)
+  claim result >= 0
+
+  if end <= start { return 0 }
+  is_allowed = depths.get(end - 1) is some(own) and own == depth and verdicts.get(end - 1) != :bar
+  allowed_at(depths, verdicts, depth, start, end - 1) + if is_allowed { 1 } else { 0 }
+}
+
+// Whether they're siblings, with fewer than `count` others between them that aren't barred.
+pub spec fn are_near(
+  depths: [Size],
+  verdicts: [Verdict],
+  first: Int,
+  second: Int,
+  count: Int,
+) -> Bool {
+  are_siblings(depths, first, second)
+    and allowed_at(depths, verdicts, depths[first], first + 1, second) < count
+}
+
+pub spec fn is_hit(verdicts: [Verdict], at: Int) -> Bool {
+  0 <= at < verdicts.size and (verdicts[at] == :keep or verdicts[at] == :keep_branch)
+}
+
+// What each Reason means, and which one wins.
+pub spec fn true_reason(depths: [Size], verdicts: [Verdict], context: Context, at: Int) -> Reason? {
+  require 0 <= at < depths.size, depths.size == verdicts.size
+
+  if verdicts[at] == :bar { return none }
+  if is_hit(verdicts, at) { return :matched }
+  if any hit in at + 1..depths.size { is_hit(verdicts, hit) and is_above(depths, at, hit) } {
+    return :ancestor
+  }
+
+  if any hit in 0..at { verdicts[hit] == :keep_branch and is_above(depths, hit, at) } {
+    return :in_branch
+  }
+
+  is_below = any hit in 0..at {
+    is_hit(verdicts, hit)
+      and is_above(depths, hit, at)
+      and depths[at] - depths[hit] <= context.below
+  }
+
+  if is_below { return :descendant }
+  is_before = any hit in at + 1..depths.size {
+    is_hit(verdicts, hit) and are_near(depths, verdicts, at, hit, context.before)
+  }
+
+  is_after = any hit in 0..at {
+    is_hit(verdicts, hit) and are_near(depths, verdicts, hit, at, context.after)
+  }
+
+  if is_before or is_after { :sibling } else { none }
+}
