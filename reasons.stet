@@ -3,7 +3,10 @@
 
 part proofs/reasons
 
-import ./terms { allowed_at, are_near, is_above, is_hit, true_reason }
+import ./terms {
+  allowed_at, are_near, are_siblings, bars_whole_branches, includes_ancestors, is_above, is_hit,
+  true_reason,
+}
 
 // What the caller's test says about a node.
 pub type Verdict =

@@ -10,6 +10,10 @@ pub spec fn is_above(depths: [Size], top: Int, at: Int) -> Bool {
   0 <= top < at < depths.size and every k in top + 1..at + 1 { depths[k] > depths[top] }
 }
 
+pub spec fn is_in_branch(depths: [Size], top: Int, at: Int) -> Bool {
+  top == at or is_above(depths, top, at)
+}
+
 // Whether `first` is an earlier sibling of `second`.
 pub spec fn are_siblings(depths: [Size], first: Int, second: Int) -> Bool {
   0 <= first < second < depths.size
@@ -79,4 +83,26 @@ pub spec fn true_reason(depths: [Size], verdicts: [Verdict], context: Context, a
   }
 
   if is_before or is_after { :sibling } else { none }
+}
+
+// Everything below a barred node is barred.
+pub spec fn bars_whole_branches(depths: [Size], verdicts: [Verdict]) -> Bool {
+  depths.size == verdicts.size and every at in 0..depths.size {
+    every top in 0..at {
+      if is_above(depths, top, at) and verdicts[top] == :bar { verdicts[at] == :bar }
+    }
+  }
+}
+
+// Every ancestor of a node that has a reason has one too.
+pub spec fn includes_ancestors(depths: [Size], why: [Reason?]) -> Bool {
+  depths.size == why.size and every at in 0..depths.size {
+    every top in 0..at {
+      if is_above(depths, top, at) and why[at] is not none { why[top] is not none }
+    }
+  }
+}
+
+pub spec fn is_under_bar(depths: [Size], verdicts: [Verdict], at: Int) -> Bool {
+  any top, verdict in verdicts { verdict == :bar and is_above(depths, top, at) }
 }

@@ -3,9 +3,12 @@
 
 pub module
 
-part tree
+part tree, entry_terms
 
 import ./reasons
+import ./terms {
+  bars_whole_branches, includes_ancestors, is_above, is_in_branch, is_under_bar, true_reason,
+}
 
 pub type Verdict = reasons.Verdict
 pub type Reason = reasons.Reason
@@ -23,6 +26,8 @@ pub data Placeholder { siblings: Size, nodes: Size, position: Size }
 
 // How many of the original tree's nodes this stands for.
 pub fn Entry.count(self) -> Size {
+  claim result == span(self)
+
   match self {
     :kept(_) => 1
     :hidden(run) => run.nodes
@@ -39,15 +44,125 @@ pub fn Tree.filter<Node: Copy, E>(
   test: fn(Node) -> Verdict fails E,
   context: Context = Context {},
 ) -> Tree<Entry<Node>> fails E {
-  @cut(reasons.reasons(@depths(), @verdicts(test), context))
+  // The nodes that are shown and those that are counted add up to the original tree.
+  claim if succeeds { result.rows.sum(row => span(row.node)) == @rows.size }
+
+  // The entries are the original nodes and whole runs of them, in order and at the same depths.
+  claim if succeeds { covers(result.rows, @rows.size) }
+  claim if succeeds {
+    every row in result.rows { is_faithful(row, @rows, @depths()) }
+  }
+
+  // A placeholder is never followed by another among its siblings.
+  claim if succeeds { has_longest_runs(result.rows) }
+
+  // A node that's shown has all of its ancestors.
+  claim if succeeds {
+    every at in 0..@rows.size {
+      every top in 0..at {
+        if shows(result.rows, at) and is_above(@depths(), top, at) { shows(result.rows, top) }
+      }
+    }
+  }
+
+  // If the test bars a node, then neither it nor anything below it is shown.
+  claim if succeeds {
+    every at in 0..@rows.size {
+      every top in 0..at + 1 {
+        if is_in_branch(@depths(), top, at) and test(@rows[top].node) returns :bar {
+          not shows(result.rows, at)
+        }
+      }
+    }
+  }
+
+  // A node that the test keeps is shown, unless the test bars one of its ancestors.
+  claim if succeeds {
+    every at in 0..@rows.size {
+      if test(@rows[at].node) returns verdict and verdict is :keep | :keep_branch {
+        shows(result.rows, at) or any top in 0..at {
+          is_above(@depths(), top, at) and test(@rows[top].node) returns :bar
+        }
+      }
+    }
+  }
+
+  // A node is shown exactly if it has a reason to be, and is marked with that reason.
+  claim if succeeds {
+    every at in 0..@rows.size {
+      shows(result.rows, at) == (true_reason(@depths(), @verdicts(test), context, at) is not none)
+    }
+  }
+
+  claim if succeeds {
+    every row in result.rows {
+      if row.node is :kept(kept) {
+        true_reason(@depths(), @verdicts(test), context, kept.position) == kept.reason
+      }
+    }
+  }
+
+  depths = @depths()
+  verdicts = @verdicts(test)
+  why = reasons.reasons(depths, verdicts, context)
+  proof reasons.ancestors_have_reasons(depths, verdicts, context, why)
+  @cut(why)
 }
 
-fn Tree.depths(self) -> List<Size> { @rows.map(row => row.depth) }
+fn Tree.depths(self) -> List<Size> {
+  claim result.size == @rows.size and every at in 0..@rows.size { result[at] == @rows[at].depth }
+
+  @rows.map(row => row.depth)
+}
 
 // Tests each node. Those below a barred node are barred too, without being tested.
 fn Tree.verdicts<Node, E>(self, test: fn(Node) -> Verdict fails E) -> List<Verdict> fails E {
+  claim if succeeds { result.size == @rows.size }
+  claim if succeeds {
+    every at in 0..@rows.size {
+      result[at] == if is_under_bar(@depths(), result, at) { :bar } else { test(@rows[at].node) }
+    }
+  }
+
+  claim if succeeds {
+    every at in 0..@rows.size {
+      if result[at] == :bar {
+        any top in 0..at + 1 {
+          is_in_branch(@depths(), top, at) and test(@rows[top].node) returns :bar
+        }
+      }
+    }
+  }
+
+  spec depths = @depths()
   var verdicts = List<Verdict>(), barred: Size? = none
   for at, row in @rows {
+    invariant verdicts.size == at
+    invariant every done in 0..at {
+      verdicts[done]
+        == if is_under_bar(depths, verdicts, done) { :bar } else { test(@rows[done].node) }
+    }
+
+    invariant if barred is some(top) {
+      top < at and verdicts[top] == :bar and every k in top + 1..at { depths[k] > depths[top] }
+    }
+
+    invariant if barred is some(top) { test(@rows[top].node) returns :bar }
+    invariant every done in 0..at {
+      if verdicts[done] == :bar {
+        any top in 0..done + 1 {
+          is_in_branch(depths, top, done) and test(@rows[top].node) returns :bar
+        }
+      }
+    }
+
+    invariant every other in 0..at {
+      if verdicts[other] == :bar and every k in other + 1..at { depths[k] > depths[other] } {
+        barred is some(top) and top <= other
+      }
+    }
+
+    prove is_under_bar(depths, verdicts, at) == (barred is some(top) and row.depth > depths[top])
     if barred is some(top) and row.depth > @rows[top].depth {
       verdicts.push(:bar)
     } else {
@@ -63,9 +178,35 @@ fn Tree.verdicts<Node, E>(self, test: fn(Node) -> Verdict fails E) -> List<Verdi
 // Keeps the nodes that have a reason, and counts the others into placeholders.
 fn Tree.cut<Node: Copy>(self, why: [Reason?]) -> Tree<Entry<Node>> {
   require why.size == @rows.size
+  proved require includes_ancestors(@depths(), why)
+  claim result.rows.sum(row => span(row.node)) == @rows.size
+  claim covers(result.rows, @rows.size) and has_longest_runs(result.rows)
+  claim every row in result.rows { is_faithful(row, @rows, @depths()) }
+  claim every row in result.rows {
+    if row.node is :kept(kept) { why[kept.position] == kept.reason }
+  }
+
+  claim every at in 0..@rows.size { shows(result.rows, at) == (why[at] is not none) }
 
   var rows = List<Row<Entry<Node>>>(), position: Size = 0
   while position < @rows.size {
+    invariant position <= @rows.size and rows.sum(row => span(row.node)) == position
+    invariant covers(rows, position) and has_longest_runs(rows) and is_tree(rows)
+    invariant every row in rows { is_faithful(row, @rows, @depths()) }
+    invariant every row in rows {
+      if row.node is :kept(kept) { why[kept.position] == kept.reason }
+    }
+
+    invariant every at in 0..position {
+      if why[at] is not none { shows(rows, at) }
+    }
+
+    invariant if position < @rows.size { @rows[position].depth <= deepest_after(rows) }
+    invariant if position < @rows.size and rows.last() is some(last) and last.node is :hidden(_) {
+      @rows[position].depth < last.depth
+        or (@rows[position].depth == last.depth and why[position] is not none)
+    }
+
     row = @rows[position]
     entry: Entry<Node> = if why[position] is some(reason) {
       :kept(Kept { node: row.node, reason, position })
@@ -84,13 +225,26 @@ fn Tree.cut<Node: Copy>(self, why: [Reason?]) -> Tree<Entry<Node>> {
 // descendant of its parent.
 fn Tree.hidden_run(self, why: [Reason?], position: Size) -> Placeholder {
   require position < why.size, why.size == @rows.size
+  proved require includes_ancestors(@depths(), why) and why[position] is none
+  spec stop = position + result.nodes
+  claim result.position == position and is_run(result, @depths())
+  claim every at in position..stop { why[at] is none }
+  claim stop == @rows.size or @rows[stop].depth < @rows[position].depth or why[stop] is not none
 
+  spec var latest = position
   depth = @rows[position].depth
   var siblings: Size = 1, end = position + 1
   while end < @rows.size and why[end] is none and @rows[end].depth >= depth {
+    invariant position <= latest < end <= @rows.size and @rows[latest].depth == depth
+    invariant every at in position..end { why[at] is none and @rows[at].depth >= depth }
+    invariant every at in latest + 1..end { @rows[at].depth > depth }
+    invariant siblings == @depths()[position..end].count_of(depth)
+
+    spec latest = if @rows[end].depth == depth { end } else { latest }
     if @rows[end].depth == depth { siblings += 1 }
     end += 1
   }
 
+  prove if end < @rows.size and @rows[end].depth > depth { is_above(@depths(), latest, end) }
   Placeholder { siblings, nodes: end - position, position }
 }
