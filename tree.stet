@@ -81,6 +81,7 @@ pub fn Tree.from_links<Node: Key + Copy + Owned, E>(
 
   while pending.pop() is some(row) {
     invariant is_tree(rows) and can_follow(pending, deepest_after(rows))
+    invariant path.size == deepest_after(rows)
 
     for finished in path[row.depth..] { _ = on_path.swap_remove(finished) }
     path.truncate(row.depth)

@@ -3,6 +3,8 @@
 
 pub module
 
+must only panic explicitly
+
 part tree, entry_terms
 
 import ./reasons
