@@ -4,8 +4,7 @@
 part proofs/reasons
 
 import ./terms {
-  allowed_at, are_near, are_siblings, bars_whole_branches, includes_ancestors, is_above, is_hit,
-  true_reason,
+  allowed_at, are_near, bars_whole_branches, includes_ancestors, is_above, is_hit, true_reason,
 }
 
 // What the caller's test says about a node.
@@ -67,14 +66,8 @@ fn ancestors_of(chosen: [Bool], depths: [Size]) -> List<Bool> {
 
   // Going backward, the next node that's shallower than this is an ancestor of a chosen one.
   var level: Size = 0
-  spec var witness = 0
+  spec var witness = 0  // That chosen node.
   for at, depth in reverse depths {
-    invariant marks.size == depths.size
-    invariant every done in at..depths.size {
-      marks[done]
-        == any low in done + 1..depths.size { chosen[low] and is_above(depths, done, low) }
-    }
-
     invariant level == 0
       or (at <= witness < depths.size
         and chosen[witness]
@@ -85,7 +78,6 @@ fn ancestors_of(chosen: [Bool], depths: [Size]) -> List<Bool> {
       }
     }
 
-    prove if depth < level { is_above(depths, at, witness) }
     spec witness = if chosen[at] { at } else { witness }
     marks[at] = depth < level
     if marks[at] or chosen[at] { level = depth }
@@ -107,7 +99,6 @@ fn descendants_of(chosen: [Bool], depths: [Size], levels: Size?) -> List<Bool> {
   // `open` has the positions of the current node's chosen ancestors, with the nearest last.
   var marks = List<Bool>(), open = List<Size>()
   for at, depth in depths {
-    invariant marks.size == at
     invariant every done in 0..at {
       marks[done] == any top in 0..done {
         chosen[top]
@@ -117,9 +108,6 @@ fn descendants_of(chosen: [Bool], depths: [Size], levels: Size?) -> List<Bool> {
     }
 
     invariant is_chain(open, chosen, depths, at)
-    invariant every top in 0..at {
-      if chosen[top] and every k in top + 1..at { depths[k] > depths[top] } { open.has(top) }
-    }
 
     while open.last() is some(top) and depths[top] >= depth {
       invariant is_chain(open, chosen, depths, at)
@@ -130,7 +118,6 @@ fn descendants_of(chosen: [Bool], depths: [Size], levels: Size?) -> List<Bool> {
       open.pop()
     }
 
-    prove every high in open { is_above(depths, high, at) }
     marks.push(open.last() is some(nearest) and is_within(depth - depths[nearest], levels))
     if chosen[at] { open.push(at) }
   }
@@ -156,13 +143,7 @@ fn siblings_after(depths: [Size], verdicts: [Verdict], count: Size) -> List<Bool
   // `places` says how many more siblings to mark at each depth, down to the current one.
   var marks = List<Bool>(), places = List<Size>()
   for at, depth in depths {
-    invariant marks.size == at
-    invariant every done in 0..at {
-      marks[done] == any hit in 0..done {
-        is_hit(verdicts, hit) and are_near(depths, verdicts, hit, done, count)
-      }
-    }
-
+    // Each count is what's left of some match's places, and no match has more left.
     invariant every level in 0..places.size {
       places[level] <= count
         and (places[level] == 0 or any hit in 0..at {

@@ -103,6 +103,7 @@ pub spec fn includes_ancestors(depths: [Size], why: [Reason?]) -> Bool {
   }
 }
 
+// Whether one of the node's ancestors is barred.
 pub spec fn is_under_bar(depths: [Size], verdicts: [Verdict], at: Int) -> Bool {
   any top, verdict in verdicts { verdict == :bar and is_above(depths, top, at) }
 }

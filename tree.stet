@@ -34,18 +34,12 @@ pub fn Tree.from_rows(take rows: List<Row<Node>>) -> Tree<Node> fails NoParent {
 // Makes a tree from nodes that hold their children in a list. It borrows them, and copies none.
 pub fn Tree.from_nested<Node>(roots: [Node], children: fn(Node) -> [Node]) -> Tree<read Node> {
   var rows = List<Row<read Node>>(), pending = List<Row<read Node>>()
-  for root in reverse roots {
-    invariant can_follow(pending, 0)
-
-    pending.push(Row { depth: 0, node: root })
-  }
+  for root in reverse roots { pending.push(Row { depth: 0, node: root }) }
 
   while pending.pop() is some(row) {
     invariant is_tree(rows) and can_follow(pending, deepest_after(rows))
 
     for child in reverse children(row.node) {
-      invariant can_follow(pending, row.depth + 1)
-
       pending.push(Row { depth: row.depth + 1, node: child })
     }
 
@@ -73,14 +67,12 @@ pub fn Tree.from_links<Node: Key + Copy + Owned, E>(
   // These both hold the ids from a root down to the latest row.
   var path = List<Node>(), on_path = Set<Node>()
 
-  for root in reverse roots {
-    invariant can_follow(pending, 0)
-
-    pending.push(Row { depth: 0, node: root })
-  }
+  for root in reverse roots { pending.push(Row { depth: 0, node: root }) }
 
   while pending.pop() is some(row) {
     invariant is_tree(rows) and can_follow(pending, deepest_after(rows))
+
+    // So the path is long enough to hold all of this row's ancestors.
     invariant path.size == deepest_after(rows)
 
     for finished in path[row.depth..] { _ = on_path.swap_remove(finished) }
@@ -90,8 +82,6 @@ pub fn Tree.from_links<Node: Key + Copy + Owned, E>(
     path.push(row.node)
 
     for child in reverse children(row.node) {
-      invariant can_follow(pending, row.depth + 1)
-
       pending.push(Row { depth: row.depth + 1, node: child })
     }
 

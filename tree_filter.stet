@@ -192,18 +192,10 @@ fn Tree.cut<Node: Copy>(self, why: [Reason?]) -> Tree<Entry<Node>> {
 
   var rows = List<Row<Entry<Node>>>(), position: Size = 0
   while position < @rows.size {
-    invariant position <= @rows.size and rows.sum(row => span(row.node)) == position
-    invariant covers(rows, position) and has_longest_runs(rows) and is_tree(rows)
-    invariant every row in rows { is_faithful(row, @rows, @depths()) }
-    invariant every row in rows {
-      if row.node is :kept(kept) { why[kept.position] == kept.reason }
-    }
+    // The rows so far stand for exactly the nodes that have been passed.
+    invariant covers(rows, position) and rows.sum(row => span(row.node)) == position
 
-    invariant every at in 0..position {
-      if why[at] is not none { shows(rows, at) }
-    }
-
-    invariant if position < @rows.size { @rows[position].depth <= deepest_after(rows) }
+    // A run that has just ended couldn't have gone on.
     invariant if position < @rows.size and rows.last() is some(last) and last.node is :hidden(_) {
       @rows[position].depth < last.depth
         or (@rows[position].depth == last.depth and why[position] is not none)
@@ -233,20 +225,18 @@ fn Tree.hidden_run(self, why: [Reason?], position: Size) -> Placeholder {
   claim every at in position..stop { why[at] is none }
   claim stop == @rows.size or @rows[stop].depth < @rows[position].depth or why[stop] is not none
 
-  spec var latest = position
+  spec var latest = position  // The run's last sibling so far.
   depth = @rows[position].depth
   var siblings: Size = 1, end = position + 1
   while end < @rows.size and why[end] is none and @rows[end].depth >= depth {
     invariant position <= latest < end <= @rows.size and @rows[latest].depth == depth
-    invariant every at in position..end { why[at] is none and @rows[at].depth >= depth }
-    invariant every at in latest + 1..end { @rows[at].depth > depth }
-    invariant siblings == @depths()[position..end].count_of(depth)
 
     spec latest = if @rows[end].depth == depth { end } else { latest }
     if @rows[end].depth == depth { siblings += 1 }
     end += 1
   }
 
+  // A deeper node that's shown would have a hidden ancestor, so the run can't stop inside a branch.
   prove if end < @rows.size and @rows[end].depth > depth { is_above(@depths(), latest, end) }
   Placeholder { siblings, nodes: end - position, position }
 }

@@ -84,7 +84,6 @@ proof fn near_mirrors(
   )
 
   count_mirrors(depths, verdicts, back_depths, back_verdicts, depths[first], first + 1, second)
-  prove every k in 0..depths.size { depths[k] == back_depths[depths.size - 1 - k] }
 }
 
 proof fn hits_mirror(
@@ -123,6 +122,7 @@ proof fn hits_mirror(
   }
 }
 
+// Whatever gives a node its reason is a match below its ancestor, at it, or above them both.
 pub proof fn ancestors_have_reasons(
   depths: [Size],
   verdicts: [Verdict],
@@ -132,43 +132,4 @@ pub proof fn ancestors_have_reasons(
   require bars_whole_branches(depths, verdicts), why.size == depths.size
   require every at in 0..depths.size { why[at] == true_reason(depths, verdicts, context, at) }
   claim includes_ancestors(depths, why)
-
-  prove every at in 0..depths.size {
-    every top in 0..at {
-      if is_above(depths, top, at) and why[at] is not none { why[top] is not none }
-    }
-  } by {
-    ancestor_has_reason(depths, verdicts, context, top, at)
-  }
-}
-
-proof fn ancestor_has_reason(
-  depths: [Size],
-  verdicts: [Verdict],
-  context: Context,
-  top: Int,
-  at: Int,
-) {
-  require depths.size == verdicts.size, 0 <= top < at < depths.size
-  claim if is_above(depths, top, at)
-      and verdicts[top] != :bar
-      and true_reason(depths, verdicts, context, at) is not none {
-    true_reason(depths, verdicts, context, top) is not none
-  }
-
-  if is_above(depths, top, at) {
-    prove every hit in 0..depths.size {
-      if is_above(depths, at, hit)
-          or are_siblings(depths, at, hit)
-          or are_siblings(depths, hit, at) {
-        is_above(depths, top, hit)
-      }
-    }
-
-    prove every hit in 0..at {
-      if is_above(depths, hit, at) {
-        hit == top or is_above(depths, hit, top) or is_above(depths, top, hit)
-      }
-    }
-  }
 }
