@@ -16,3 +16,8 @@
 4. The nodes shown plus the counts in the placeholders equal the size of the original tree.
 5. Each run of hidden siblings becomes exactly one placeholder, in the place where the run was.
 6. Each node's mark says truly why it's there, and no node is shown without a reason.
+
+## Other rules
+- A node that's shown as a sibling doesn't bring its children. They become a placeholder under it.
+- A tree with no match becomes one placeholder, and an empty tree stays empty.
+- A node that the test keeps inside a kept branch is a match like any other, with its own context.

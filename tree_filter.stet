@@ -19,7 +19,8 @@ pub type Context = reasons.Context
 // A node of a filtered tree.
 pub type Entry<Node> = kept(Kept<Node>) | hidden(Placeholder)
 
-// A node that's shown, with its position in the original tree.
+// A node that's shown, with its position in the original tree. The node is the caller's own value,
+// so any children that it holds are still in it, even barred ones.
 pub data Kept<Node> { node: Node, reason: Reason, position: Size }
 
 // Stands for a run of hidden siblings. `nodes` counts them and all of their descendants, and
