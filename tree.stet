@@ -22,6 +22,7 @@ NoParent is Shown {
 pub fn Tree.from_rows(take rows: List<Row<Node>>) -> Tree<Node> fails NoParent {
   claim succeeds == is_tree(old rows)
   claim if succeeds { identical(result.rows, old rows) }
+  claim terminates
 
   for position, row in rows {
     deepest = if position == 0 { 0 } else { rows[position - 1].depth + 1 }
@@ -97,6 +98,8 @@ pub fn Tree.to_nested<Node, Built>(
   self,
   build: fn(Node, take List<Built>) -> Built,
 ) -> List<Built> {
+  claim terminates
+
   // These are waiting for their parents, with the earliest in reading order last.
   var finished = List<Row<Built>>()
   for row in reverse @rows {

@@ -47,6 +47,8 @@ pub fn Tree.filter<Node: Copy, E>(
   test: fn(Node) -> Verdict fails E,
   context: Context = Context {},
 ) -> Tree<Entry<Node>> fails E {
+  claim terminates
+
   // The nodes that are shown and those that are counted add up to the original tree.
   claim if succeeds { result.rows.sum(row => span(row.node)) == @rows.size }
 
@@ -221,6 +223,10 @@ fn Tree.cut<Node: Copy>(self, why: [Reason?]) -> Tree<Entry<Node>> {
 fn Tree.hidden_run(self, why: [Reason?], position: Size) -> Placeholder {
   require position < why.size, why.size == @rows.size
   proved require includes_ancestors(@depths(), why) and why[position] is none
+
+  // So `cut` always moves on. This is kept short, since `stet add` doesn't use the longer claims.
+  claim result.nodes > 0
+
   spec stop = position + result.nodes
   claim result.position == position and is_run(result, @depths())
   claim every at in position..stop { why[at] is none }
