@@ -1,15 +1,6 @@
 // Compares the package with a slow model, which recurses over nested nodes.
-import tree_filter { Context, Entry, Kept, Placeholder, Reason, Row, Tree, Verdict }
-
-data Topic { id: Size, verdict: Verdict, subtopics: List<Topic> = [] }
-
-fn size_of(topic: Topic) -> Size { 1 + topic.subtopics.sum(size_of) }
-
-fn is_hit(topic: Topic) -> Bool { topic.verdict == :keep or topic.verdict == :keep_branch }
-
-fn has_hit(topic: Topic) -> Bool {
-  topic.verdict != :bar and (is_hit(topic) or topic.subtopics.any(has_hit))
-}
+import tree_filter { Context, Entry, Kept, Placeholder, Reason, Row, Tree }
+import ./topics { Few, Step, Topic, has_hit, is_hit, size_of }
 
 fn is_beside_hit(topic: Topic, family: [Topic], context: Context) -> Bool {
   allowed = family.filter(each => each.verdict != :bar)
@@ -19,7 +10,7 @@ fn is_beside_hit(topic: Topic, family: [Topic], context: Context) -> Bool {
 }
 
 // `above` has the topic's ancestors, with the root first.
-fn reason_for(topic: Topic, family: [Topic], above: [Topic], context: Context) -> Reason? {
+pub fn reason_for(topic: Topic, family: [Topic], above: [Topic], context: Context) -> Reason? {
   if topic.verdict == :bar { return none }
   if is_hit(topic) { return :matched }
   if has_hit(topic) { return :ancestor }
@@ -50,49 +41,17 @@ fn model(family: [Topic], above: [Topic], context: Context) -> List<Row<Entry<Si
   rows
 }
 
-// Adds a topic under the latest one that's a level higher.
-fn add(edit family: List<Topic>, depth: Size, take topic: Topic) {
-  if depth == 0 { return family.push(topic) }
-  add(edit family[family.size - 1].subtopics, depth - 1, topic)
-}
-
-fn agrees(depths: [Size], verdicts: [Verdict], context: Context) -> Bool {
-  var roots = List<Topic>(), rows = List<Row<Size>>()
-  for id, depth in depths {
-    add(edit roots, depth, Topic { id, verdict: verdicts[id] })
-    rows.push(Row { depth, node: id })
-  }
-
-  Tree.from_rows(rows).filter(id => verdicts[id], context).rows == model(roots, [], context)
-}
-
-// Tries these nodes, and every way to add up to `room` more.
-fn try_all(depths: List<Size>, verdicts: List<Verdict>, room: Size, context: Context) {
-  expect agrees(depths, verdicts, context)
-  if room == 0 { return }
-  deepest = if depths.last() is some(last) { last + 1 } else { 0 }
-  for depth in 0..=deepest {
-    for verdict in Verdict.all {
-      try_all(depths + [depth], verdicts + [verdict], room - 1, context)
-    }
-  }
+fn agrees(roots: [Topic], context: Context) -> Bool {
+  rows = topics.reading_order(roots, 0)
+  tree = Tree.from_rows(rows.map(row => Row { depth: row.depth, node: row.node.id }))
+  tree.filter(id => rows[id].node.verdict, context).rows == model(roots, [], context)
 }
 
 test "every tree of up to five nodes agrees with the model" {
-  try_all([], [], 5, Context { before: each(0, 1, 2), after: each(0, 1, 2), below: each(0, 1, 2) })
+  context = Context { before: each(0, 1, 2), after: each(0, 1, 2), below: each(0, 1, 2) }
+  topics.each_tree(5, roots => { expect agrees(roots, context) })
 }
 
-// Most generated nodes are skipped, so that there are long runs between the matches.
-type Few = Int where 0 <= it <= 3
-data Step { climb: Few, is_tested: Bool, verdict: Verdict }
-
 test "larger trees agree with the model" (steps: List<Step>, before: Few, after: Few, below: Few) {
-  var depths = List<Size>(), next: Size = 0
-  for step in steps {
-    depths.push(max(next - step.climb, 0))
-    next = depths[depths.size - 1] + 1
-  }
-
-  verdicts: List<Verdict> = steps.map(step => if step.is_tested { step.verdict } else { :skip })
-  expect agrees(depths, verdicts, Context { before, after, below })
+  expect agrees(topics.from_steps(steps), Context { before, after, below })
 }

@@ -1,0 +1,52 @@
+// A caller's own nested type, and ways to make many trees of it. Ids count up in reading order.
+import tree_filter { Row, Verdict }
+
+pub data Topic { id: Size, verdict: Verdict, subtopics: List<Topic> = [] }
+
+pub fn size_of(topic: Topic) -> Size { 1 + topic.subtopics.sum(size_of) }
+
+pub fn is_hit(topic: Topic) -> Bool { topic.verdict == :keep or topic.verdict == :keep_branch }
+
+pub fn has_hit(topic: Topic) -> Bool {
+  topic.verdict != :bar and (is_hit(topic) or topic.subtopics.any(has_hit))
+}
+
+pub fn reading_order(family: [Topic], depth: Size) -> List<Row<Topic>> {
+  family.flat_map(topic => [Row { depth, node: topic }] + reading_order(topic.subtopics, depth + 1))
+}
+
+// Adds a topic under the latest one that's a level higher.
+fn add(edit family: List<Topic>, depth: Size, take topic: Topic) {
+  if depth == 0 { return family.push(topic) }
+  add(edit family[family.size - 1].subtopics, depth - 1, topic)
+}
+
+// Visits every tree of up to `most` nodes, with every choice of verdicts.
+pub fn each_tree(most: Size, visit: fn([Topic])) { each_larger([], 0, most, visit) }
+
+fn each_larger(roots: List<Topic>, deepest: Size, room: Size, visit: fn([Topic])) {
+  visit(roots)
+  if room == 0 { return }
+  for depth in 0..=deepest {
+    for verdict in Verdict.all {
+      var larger = copy roots
+      add(edit larger, depth, Topic { id: roots.sum(size_of), verdict })
+      each_larger(larger, depth + 1, room - 1, visit)
+    }
+  }
+}
+
+// Most generated nodes are skipped, so that there are long runs between the matches.
+pub type Few = Int where 0 <= it <= 3
+pub data Step { climb: Few, is_tested: Bool, verdict: Verdict }
+
+pub fn from_steps(steps: [Step]) -> List<Topic> {
+  var roots = List<Topic>(), deepest: Size = 0
+  for id, step in steps {
+    depth: Size = max(deepest - step.climb, 0)
+    add(edit roots, depth, Topic { id, verdict: if step.is_tested { step.verdict } else { :skip } })
+    deepest = depth + 1
+  }
+
+  roots
+}
