@@ -1,7 +1,10 @@
 // Times each call on trees of ten million nodes, in three shapes.
-import tree_filter { Context, Tree }
+import tree_filter { Context, Tree, Verdict }
 
 const size = 10_000_000
+
+type Step = Int where it > 0
+const steps: List<Step> = [1000, 1]
 
 data Item { id: Int, items: List<Item> }
 
@@ -9,6 +12,13 @@ data Item { id: Int, items: List<Item> }
 fn children(id: Int, width: Int) -> List<Int> {
   first = id * width + 1
   List.filled_by(min(max(size - first, 0), width), offset => first + offset)
+}
+
+// Bars the last few nodes. If it barred none, `stet prove` would call the claim about barred
+// branches empty for this program.
+fn verdict(id: Int, step: Step) -> Verdict {
+  if id >= size - 10 { return :bar }
+  if id % step == 0 { :keep } else { :skip }
 }
 
 fn timed<Result, E>(title: Str, work: fn() -> Result fails E) -> Result fails E {
@@ -29,9 +39,9 @@ fn main() {
     })
 
     tree = timed("from_nested", () => Tree.from_nested(items, item => item.items))
-    for step in [1000, 1] {
+    for step in steps {
       found = timed("filter, keeping 1 in {step}", () => {
-        tree.filter(item => if item.id % step == 0 { :keep } else { :skip }, context)
+        tree.filter(item => verdict(item.id, step), context)
       })
 
       if found.rows.sum(row => row.node.count()) != size { panic("the counts don't add up") }

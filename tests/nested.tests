@@ -1,6 +1,6 @@
 // Takes a caller's tree in, filters it and nests it again, and then checks the rules of NOTES.md by
 // walking the result beside the caller's own tree.
-import tree_filter { Context, Entry, Kept, Tree }
+import tree_filter { Context, Entry, Tree }
 import ./model { reason_for }
 import ./topics { Few, Step, Topic, has_hit, size_of }
 
@@ -8,21 +8,14 @@ data Branch { entry: Entry<Size>, branches: List<Branch> }
 
 fn search_nested(roots: [Topic], context: Context) -> List<Branch> {
   tree = Tree.from_nested(roots, topic => topic.subtopics)
-  tree.filter(topic => topic.verdict, context).to_nested((entry, take branches) => {
-    by_id: Entry<Size> = match entry {
-      :kept(kept) =>
-        :kept(Kept { node: kept.node.id, reason: kept.reason, position: kept.position })
-      :hidden(run) => :hidden(run)
-    }
-
-    Branch { entry: by_id, branches }
-  })
+  found = tree.filter(topic => topic.verdict, context)
+  found.to_nested((entry, take branches) => Branch { entry: topics.by_id(entry), branches })
 }
 
 fn search_links(roots: [Topic], context: Context) -> List<Branch> {
-  by_id = topics.reading_order(roots, 0).map(row => row.node)
-  tree = Tree.from_links(roots.map(root => root.id), id => by_id[id].subtopics.map(sub => sub.id))
-  found = tree.filter(id => by_id[id].verdict, context)
+  all = topics.reading_order(roots, 0).map(row => row.node)
+  tree = Tree.from_links(roots.map(root => root.id), id => all[id].subtopics.map(sub => sub.id))
+  found = tree.filter(id => all[id].verdict, context)
   found.to_nested((entry, take branches) => Branch { entry, branches })
 }
 

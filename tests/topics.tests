@@ -1,5 +1,5 @@
 // A caller's own nested type, and ways to make many trees of it. Ids count up in reading order.
-import tree_filter { Row, Verdict }
+import tree_filter { Entry, Kept, Row, Verdict }
 
 pub data Topic { id: Size, verdict: Verdict, subtopics: List<Topic> = [] }
 
@@ -13,6 +13,14 @@ pub fn has_hit(topic: Topic) -> Bool {
 
 pub fn reading_order(family: [Topic], depth: Size) -> List<Row<Topic>> {
   family.flat_map(topic => [Row { depth, node: topic }] + reading_order(topic.subtopics, depth + 1))
+}
+
+// The same entry, with an id in place of the topic and all that it holds.
+pub fn by_id(entry: Entry<read Topic>) -> Entry<Size> {
+  match entry {
+    :kept(kept) => :kept(Kept { node: kept.node.id, reason: kept.reason, position: kept.position })
+    :hidden(run) => :hidden(run)
+  }
 }
 
 // Adds a topic under the latest one that's a level higher.

@@ -1,0 +1,65 @@
+// What a caller bars may be a secret, so nothing about it but its size may reach the result.
+import tree_filter { Context, Entry, Row, Tree }
+import ./topics { Few, Step, Topic, size_of }
+
+// The ids that the test was given, and the result with an id in place of each topic.
+data Outcome { tested: List<Size>, rows: List<Row<Entry<Size>>> }
+
+fn outcome(roots: [Topic], context: Context) -> Outcome {
+  var tested = List<Size>()
+  found = Tree
+    .from_nested(roots, topic => topic.subtopics)
+    .filter(topic => {
+      tested.push(topic.id)
+      topic.verdict
+    }, context)
+
+  rows = found.rows.map(row => Row { depth: row.depth, node: topics.by_id(row.node) })
+  Outcome { tested, rows }
+}
+
+// Replaces what's below each barred topic with as many matches, side by side and with new ids.
+fn with_other_secrets(topic: Topic) -> Topic {
+  if topic.verdict != :bar {
+    return Topic { ..topic, subtopics: topic.subtopics.map(with_other_secrets) }
+  }
+
+  secret = Topic { id: 1_000_000, verdict: :keep_branch }
+  Topic { ..topic, subtopics: List.filled(size_of(topic) - 1, secret) }
+}
+
+// The ids in reading order, without those below a barred topic.
+fn reachable(topic: Topic) -> List<Size> {
+  if topic.verdict == :bar { [topic.id] } else { [topic.id] + topic.subtopics.flat_map(reachable) }
+}
+
+fn check_secrecy(roots: [Topic], context: Context) {
+  seen = outcome(roots, context)
+  expect seen.tested == roots.flat_map(reachable)
+  expect outcome(roots.map(with_other_secrets), context) == seen
+}
+
+test "what's in a barred branch changes nothing, in any tree of up to five nodes" {
+  topics.each_tree(5, roots => check_secrecy(roots, Context { before: 5, after: 5, below: 5 }))
+}
+
+test "what's in a barred branch changes nothing in a larger tree" (
+  steps: List<Step>,
+  before: Few,
+  after: Few,
+  below: Few,
+) {
+  check_secrecy(topics.from_steps(steps), Context { before, after, below })
+}
+
+test "an id with two parents is only barred under the one that's barred" {
+  links: List<List<Int>> = [[1, 2], [3], [3], []]
+  found = Tree.from_links([0], id => links[id]).filter(id => match id {
+    1 => :bar
+    3 => :keep
+    else => :skip
+  })
+
+  shown = found.rows.filter_map(row => if row.node is :kept(kept) { kept.position } else { none })
+  expect shown == [0, 3, 4]
+}
