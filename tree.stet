@@ -34,16 +34,32 @@ pub fn Tree.from_rows(take rows: List<Row<Node>>) -> Tree<Node> fails NoParent {
 
 // Makes a tree from nodes that hold their children in a list. It borrows them, and copies none.
 pub fn Tree.from_nested<Node>(roots: [Node], children: fn(Node) -> [Node]) -> Tree<read Node> {
+  // The tree has the caller's roots, and under each node just its own children, all in order.
+  claim identical(roots_in(result.rows), roots)
+  claim every at, row in result.rows { identical(children_in(result.rows, at), children(row.node)) }
+
   var rows = List<Row<read Node>>(), pending = List<Row<read Node>>()
   for root in reverse roots { pending.push(Row { depth: 0, node: root }) }
+  proof family_of_level(rows + pending.reversed(), 0, roots, 0)
 
   while pending.pop() is some(row) {
     invariant is_tree(rows) and can_follow(pending, deepest_after(rows))
 
-    for child in reverse children(row.node) {
+    // With the stack after them, the rows make a tree that's right as far as it has been walked.
+    invariant identical(roots_in(rows + pending.reversed()), roots)
+    invariant every at in 0..rows.size {
+      identical(children_in(rows + pending.reversed(), at), children(rows[at].node))
+    }
+
+    spec waiting = pending
+    nodes = children(row.node)
+    for at, child in reverse nodes {
+      invariant is_stacked(pending, waiting, nodes[at..], row.depth + 1)
+
       pending.push(Row { depth: row.depth + 1, node: child })
     }
 
+    proof step_lists_children(rows, row, waiting, pending, nodes)
     rows.push(row)
   }
 

@@ -5,7 +5,7 @@ pub module
 
 must only panic explicitly
 
-part tree, entry_terms
+part tree, tree_terms, entry_terms, proofs/tree
 
 import ./reasons
 import ./terms {
