@@ -79,12 +79,28 @@ pub fn Tree.from_links<Node: Key + Copy + Owned, E>(
   roots: [Node],
   children: fn(Node) -> List<Node> fails E,
 ) -> Tree<Node> fails Cycle<Node> | E {
+  // The tree has the caller's roots, and under each id just the ids that it links to, all in order.
+  claim if succeeds { identical(roots_in(result.rows), roots) }
+  claim if succeeds {
+    every at, row in result.rows {
+      children(row.node) returns ids and identical(children_in(result.rows, at), ids)
+    }
+  }
+
+  // A cycle is only reported if some route from a root really reaches that id twice.
+  claim if fails Cycle(cycle) {
+    any route: List<Node> {
+      is_route(route + [cycle.id], roots, children) and route.has(cycle.id)
+    }
+  }
+
   var rows = List<Row<Node>>(), pending = List<Row<Node>>()
 
   // These both hold the ids from a root down to the latest row.
   var path = List<Node>(), on_path = Set<Node>()
 
   for root in reverse roots { pending.push(Row { depth: 0, node: root }) }
+  proof family_of_level(rows + pending.reversed(), 0, roots, 0)
 
   while pending.pop() is some(row) {
     invariant is_tree(rows) and can_follow(pending, deepest_after(rows))
@@ -92,16 +108,39 @@ pub fn Tree.from_links<Node: Key + Copy + Owned, E>(
     // So the path is long enough to hold all of this row's ancestors.
     invariant path.size == deepest_after(rows)
 
-    for finished in path[row.depth..] { _ = on_path.swap_remove(finished) }
+    // With the stack after them, the rows make a tree that's right as far as it has been walked.
+    invariant identical(roots_in(rows + pending.reversed()), roots)
+    invariant every at in 0..rows.size {
+      children(rows[at].node) returns ids
+        and identical(children_in(rows + pending.reversed(), at), ids)
+    }
+
+    // The path follows real links, and each id on the stack continues it from its own depth.
+    invariant is_route(path, roots, children) and every id in on_path { path.has(id) }
+    invariant every next in pending { follows(path, next.depth, next.node, roots, children) }
+
+    for at, finished in path[row.depth..] {
+      invariant every id in on_path { path[..row.depth].has(id) or path[row.depth + at..].has(id) }
+
+      _ = on_path.swap_remove(finished)
+    }
+
     path.truncate(row.depth)
+    prove is_route(path + [row.node], roots, children)
+    prove every id in on_path { path.has(id) }
     if on_path.has(row.node) { fail Cycle { id: row.node } }
     on_path.add(row.node)
     path.push(row.node)
 
-    for child in reverse children(row.node) {
+    spec waiting = pending
+    linked = children(row.node)
+    for at, child in reverse linked {
+      invariant is_stacked(pending, waiting, linked[at..], row.depth + 1)
+
       pending.push(Row { depth: row.depth + 1, node: child })
     }
 
+    proof step_lists_children(rows, row, waiting, pending, linked)
     rows.push(row)
   }
 

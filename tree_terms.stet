@@ -20,3 +20,24 @@ spec fn children_in<Node>(rows: [Row<Node>], at: Int) -> [Node] {
 
   family(rows, at + 1, rows[at].depth + 1)
 }
+
+// Whether the first id is a root, and each of the others is a child of the one before it.
+spec fn is_route<Node: Key, E>(
+  ids: [Node],
+  roots: [Node],
+  children: fn(Node) -> List<Node> fails E,
+) -> Bool {
+  every at, id in ids { follows(ids, at, id, roots, children) }
+}
+
+// Whether this id can come after the first `depth` ids of the route.
+spec fn follows<Node: Key, E>(
+  route: [Node],
+  depth: Int,
+  id: Node,
+  roots: [Node],
+  children: fn(Node) -> List<Node> fails E,
+) -> Bool {
+  if depth == 0 { return roots.has(id) }
+  0 < depth <= route.size and children(route[depth - 1]) returns ids and ids.has(id)
+}
