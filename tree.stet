@@ -155,11 +155,38 @@ pub fn Tree.to_nested<Node, Built>(
 ) -> List<Built> {
   claim terminates
 
+  // Each node is built from its own children's results, in order, and the roots' are returned.
+  claim any built: List<Row<Built>> {
+    is_built_from(built, @rows, build) and identical(result, roots_in(built))
+  }
+
   // These are waiting for their parents, with the earliest in reading order last.
   var finished = List<Row<Built>>()
-  for row in reverse @rows {
+  spec var done = List<Row<Built>>()  // The results for the rows from `at` on.
+  for at, row in reverse @rows {
+    invariant is_built_from(done, @rows[at..], build)
+    invariant can_follow(finished, if at < @rows.size { @rows[at].depth } else { 0 })
+    invariant every depth: Size {
+      identical(family(finished.reversed(), 0, depth), family(done, 0, depth))
+    }
+
+    spec waiting = finished
     children = take_from_depth(edit finished, row.depth + 1)
-    finished.push(Row { depth: row.depth, node: build(row.node, children) })
+    spec own = children
+    parent = Row { depth: row.depth, node: build(row.node, children) }
+    prove identical(own, family(done, 0, row.depth + 1))
+    proof parent_is_built(done, parent, @rows[at..], build)
+    prove every depth: Size {
+      identical(
+        family((finished + [parent]).reversed(), 0, depth),
+        family([parent] + done, 0, depth),
+      )
+    } by {
+      parent_replaces_children(waiting, finished, done, parent, depth)
+    }
+
+    spec done = [parent] + done
+    finished.push(parent)
   }
 
   take_from_depth(edit finished, 0)
@@ -167,11 +194,18 @@ pub fn Tree.to_nested<Node, Built>(
 
 // Pops nodes until the top of the stack is shallower than `depth`.
 fn take_from_depth<Node>(edit stack: List<Row<Node>>, depth: Int) -> List<Node> {
+  proved require can_follow(stack, depth)
+  claim is_stacked(old stack, stack, result, depth) and can_follow(stack, depth - 1)
+  claim identical(result, family((old stack).reversed(), 0, depth))
+
   var nodes = List<Node>()
   while stack.last() is some(top) and top.depth >= depth and stack.pop() is some(row) {
+    invariant is_stacked(old stack, stack, nodes, depth)
+
     nodes.push(row.node)
   }
 
+  proof family_of_level((old stack).reversed(), 0, nodes, depth)
   nodes
 }
 

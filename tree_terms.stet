@@ -5,6 +5,7 @@ part of tree_filter
 // The nodes at this depth from `start` on, up to the first row that's shallower.
 spec fn family<Node>(rows: [Row<Node>], start: Int, depth: Int) -> [Node] {
   decreases max(rows.size - start, 0)
+  claim result.size <= max(rows.size - start, 0)
 
   if not 0 <= start < rows.size or rows[start].depth < depth { return [] }
   rest = family(rows, start + 1, depth)
@@ -40,4 +41,17 @@ spec fn follows<Node: Key, E>(
 ) -> Bool {
   if depth == 0 { return roots.has(id) }
   0 < depth <= route.size and children(route[depth - 1]) returns ids and ids.has(id)
+}
+
+// Whether `built` has the shape of `rows`, and holds what `build` makes of each node and of what
+// was built for its children.
+spec fn is_built_from<Node, Built>(
+  built: [Row<Built>],
+  rows: [Row<Node>],
+  build: fn(Node, take List<Built>) -> Built,
+) -> Bool {
+  built.size == rows.size and every at, row in rows {
+    built[at].depth == row.depth
+      and identical(built[at].node, build(row.node, children_in(built, at)))
+  }
 }

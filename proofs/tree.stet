@@ -109,3 +109,47 @@ spec fn is_stacked<Node>(
       stack[at].depth == depth and identical(stack[at].node, nodes[stack.size - 1 - at])
     }
 }
+
+// Building one more row, in front of the others, leaves their children as they were.
+proof fn parent_is_built<Node, Built>(
+  done: [Row<Built>],
+  parent: Row<Built>,
+  rows: [Row<Node>],
+  build: fn(Node, take List<Built>) -> Built,
+) {
+  require rows.size > 0, is_built_from(done, rows[1..], build), parent.depth == rows[0].depth
+  require identical(parent.node, build(rows[0].node, family(done, 0, parent.depth + 1)))
+  claim is_built_from([parent] + done, rows, build)
+
+  prove every at in 0..rows.size {
+    identical(children_in([parent] + done, at), family(done, at, rows[at].depth + 1))
+  } by {
+    family_shifts([parent] + done, at + 1, done, at, rows[at].depth + 1)
+  }
+}
+
+// Once a parent is in front of them, no family that starts there needs its children.
+proof fn parent_replaces_children<Built>(
+  waiting: [Row<Built>],
+  left: [Row<Built>],
+  done: [Row<Built>],
+  parent: Row<Built>,
+  depth: Int,
+) {
+  require left.size <= waiting.size, identical(waiting[..left.size], left)
+  require every at in left.size..waiting.size { waiting[at].depth > parent.depth }
+  require identical(family(waiting.reversed(), 0, depth), family(done, 0, depth))
+  claim identical(family((left + [parent]).reversed(), 0, depth), family([parent] + done, 0, depth))
+
+  if depth <= parent.depth {
+    family_skips(waiting.reversed(), 0, waiting.size - left.size, depth)
+    family_shifts(
+      waiting.reversed(),
+      waiting.size - left.size,
+      (left + [parent]).reversed(),
+      1,
+      depth,
+    )
+    family_shifts([parent] + done, 1, done, 0, depth)
+  }
+}
