@@ -3,7 +3,7 @@
 part of tree_filter
 
 // The nodes at this depth from `start` on, up to the first row that's shallower.
-spec fn family<Node>(rows: [Row<Node>], start: Int, depth: Int) -> [Node] {
+internal spec fn family<Node>(rows: [Row<Node>], start: Int, depth: Int) -> [Node] {
   decreases max(rows.size - start, 0)
   claim result.size <= max(rows.size - start, 0)
 
@@ -13,10 +13,10 @@ spec fn family<Node>(rows: [Row<Node>], start: Int, depth: Int) -> [Node] {
 }
 
 // The roots, in order.
-spec fn roots_in<Node>(rows: [Row<Node>]) -> [Node] { family(rows, 0, 0) }
+internal spec fn roots_in<Node>(rows: [Row<Node>]) -> [Node] { family(rows, 0, 0) }
 
 // The children of the node at this position, in order.
-spec fn children_in<Node>(rows: [Row<Node>], at: Int) -> [Node] {
+internal spec fn children_in<Node>(rows: [Row<Node>], at: Int) -> [Node] {
   require 0 <= at < rows.size
 
   family(rows, at + 1, rows[at].depth + 1)
