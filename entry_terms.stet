@@ -3,24 +3,24 @@
 part of tree_filter
 
 // An entry stands for `span` of the original nodes, from the position `start` on.
-spec fn start<Node>(entry: Entry<Node>) -> Int {
+internal spec fn start<Node>(entry: Entry<Node>) -> Int {
   match entry {
     :kept(kept) => kept.position
     :hidden(run) => run.position
   }
 }
 
-spec fn span<Node>(entry: Entry<Node>) -> Int {
+internal spec fn span<Node>(entry: Entry<Node>) -> Int {
   if entry is :hidden(run) { run.nodes } else { 1 }
 }
 
 // Whether the node that was at this position is shown.
-spec fn shows<Node>(rows: [Row<Entry<Node>>], position: Int) -> Bool {
+internal spec fn shows<Node>(rows: [Row<Entry<Node>>], position: Int) -> Bool {
   any row in rows { row.node is :kept(kept) and kept.position == position }
 }
 
 // The entries stand for the positions up to `end`, each once and in order.
-spec fn covers<Node>(rows: [Row<Entry<Node>>], end: Int) -> Bool {
+internal spec fn covers<Node>(rows: [Row<Entry<Node>>], end: Int) -> Bool {
   end == (if rows.last() is some(last) { start(last.node) + span(last.node) } else { 0 })
     and every at in 0..rows.size {
       start(rows[at].node)
@@ -29,7 +29,11 @@ spec fn covers<Node>(rows: [Row<Entry<Node>>], end: Int) -> Bool {
 }
 
 // The row is at its original depth, and holds the original node or counts a run correctly.
-spec fn is_faithful<Node>(row: Row<Entry<Node>>, original: [Row<Node>], depths: [Size]) -> Bool {
+internal spec fn is_faithful<Node>(
+  row: Row<Entry<Node>>,
+  original: [Row<Node>],
+  depths: [Size],
+) -> Bool {
   start(row.node) < original.size
     and row.depth == original[start(row.node)].depth
     and match row.node {
@@ -39,7 +43,7 @@ spec fn is_faithful<Node>(row: Row<Entry<Node>>, original: [Row<Node>], depths: 
 }
 
 // The placeholder counts one or more siblings in a row, with all of their descendants.
-spec fn is_run(run: Placeholder, depths: [Size]) -> Bool {
+internal spec fn is_run(run: Placeholder, depths: [Size]) -> Bool {
   end = run.position + run.nodes
   if not run.position < end <= depths.size { return false }
   depth = depths[run.position]
@@ -49,7 +53,7 @@ spec fn is_run(run: Placeholder, depths: [Size]) -> Bool {
 }
 
 // What follows a placeholder is a sibling that's shown, or is outside of its parent.
-spec fn has_longest_runs<Node>(rows: [Row<Entry<Node>>]) -> Bool {
+internal spec fn has_longest_runs<Node>(rows: [Row<Entry<Node>>]) -> Bool {
   every at in 1..rows.size {
     if rows[at - 1].node is :hidden(_) {
       rows[at].depth < rows[at - 1].depth

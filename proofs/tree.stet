@@ -25,7 +25,7 @@ proof fn family_shifts<Node>(
 }
 
 // Rows that are deeper than a family are no part of it.
-proof fn family_skips<Node>(rows: [Row<Node>], start: Int, end: Int, depth: Int) {
+internal proof fn family_skips<Node>(rows: [Row<Node>], start: Int, end: Int, depth: Int) {
   require 0 <= start <= end <= rows.size, every at in start..end { rows[at].depth > depth }
   decreases end - start
   claim identical(family(rows, start, depth), family(rows, end, depth))
