@@ -89,3 +89,46 @@ test "a failure to list the children reaches the caller" {
   roots: List<Text> = ["home"]
   expect Tree.from_links(roots, list_folder) fails Unreadable { folder: "locked" }
 }
+
+// The proofs don't cover a closure that changes something, as these do.
+test "each node is asked for its children once, and is built once" (topics: List<Topic>) {
+  ids = reading_order(topics, 0).map(row => row.node)
+  var asked = List<Int>(), built = List<Int>()
+  tree = Tree.from_nested(topics, topic => {
+    asked.push(topic.id)
+    topic.subtopics
+  })
+
+  tickets: List<Ticket> = tree.to_nested((topic, take parts) => {
+    built.push(topic.id)
+    Ticket { number: topic.id, parts }
+  })
+
+  expect asked == ids and built == ids.reversed()
+  expect tickets.map(ticket => ticket.number) == topics.map(topic => topic.id)
+}
+
+// If the walk missed a cycle, it would never end. This turns that into a failure.
+data Endless {}
+
+test "every way to link three ids is either walked to its end or refused" {
+  var links = List<(Id, Id)>()
+  for parent in 0..3 {
+    for child in 0..3 {
+      if each(false, true) { links.push((parent, child)) }
+    }
+  }
+
+  var calls = 0
+  rows = Tree.from_links([0], id => {
+    calls += 1
+    if calls > 100 { fail Endless {} }
+    linked_from(id, links)
+  }).rows catch Cycle(_) {
+    expect has_path(0, 4, links)
+    return
+  }
+
+  expect not has_path(0, 4, links)
+  expect rows == reading_order([expanded(0, links)], 0)
+}
