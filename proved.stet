@@ -38,9 +38,12 @@ pub fn search(roots: [Topic], test: fn(Topic) -> Verdict, context: Context) -> L
   found = tree.filter(test, context)
   nested: List<Branch> = found.to_nested((entry, take branches) => Branch { entry, branches })
   spec depths = tree.rows.map(row => row.depth)
+
+  // This is what from_nested and filter claim, which is all that the lemma needs of them.
   prove lists_subtopics(tree.rows)
-  prove is_cut(found.rows, tree.rows, depths)
-  prove obeys(found.rows, tree.rows, depths, test)
+    and is_cut(found.rows, tree.rows, depths)
+    and obeys(found.rows, tree.rows, depths, test)
+
   prove every built: List<Row<Branch>> {
     if nests(built, found.rows) { stands_for(roots_in(built), roots, test) }
   } by {

@@ -200,8 +200,6 @@ fn take_from_depth<Node>(edit stack: List<Row<Node>>, depth: Int) -> List<Node> 
 
   var nodes = List<Node>()
   while stack.last() is some(top) and top.depth >= depth and stack.pop() is some(row) {
-    invariant is_stacked(old stack, stack, nodes, depth)
-
     nodes.push(row.node)
   }
 

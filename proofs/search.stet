@@ -113,30 +113,11 @@ proof fn run_is_topics(
   }
 }
 
-// Entries come in the order of the nodes that they stand for.
-proof fn entries_are_in_order(found: [Row<Entry<read Topic>>], end: Int, first: Int, second: Int) {
-  require covers(found, end), 0 <= first < second < found.size
-  decreases second - first
-  claim start(found[first].node) + span(found[first].node) <= start(found[second].node)
-
-  if first + 1 < second { entries_are_in_order(found, end, first, second - 1) }
-}
-
 proof fn run_is_hidden(found: [Row<Entry<read Topic>>], end: Int, index: Int) {
   require covers(found, end), 0 <= index < found.size, found[index].node is :hidden(_)
 
   spec from = start(found[index].node)
   claim every at in from..from + span(found[index].node) { not shows(found, at) }
-
-  prove every other in 0..index { start(found[other].node) + span(found[other].node) <= from } by {
-    entries_are_in_order(found, end, other, index)
-  }
-
-  prove every other in index + 1..found.size {
-    from + span(found[index].node) <= start(found[other].node)
-  } by {
-    entries_are_in_order(found, end, index, other)
-  }
 }
 
 // The position of the first node that the entries from `index` on stand for.
