@@ -45,6 +45,9 @@ pub fn Tree.from_nested<Node>(roots: [Node], children: fn(Node) -> [Node]) -> Tr
   while pending.pop() is some(row) {
     invariant is_tree(rows) and can_follow(pending, deepest_after(rows))
 
+    // So no depth overflows. `stet add` needs this said plainly.
+    invariant every next in pending { next.depth <= rows.size }
+
     // With the stack after them, the rows make a tree that's right as far as it has been walked.
     invariant identical(roots_in(rows + pending.reversed()), roots)
     invariant every at in 0..rows.size {
@@ -55,6 +58,9 @@ pub fn Tree.from_nested<Node>(roots: [Node], children: fn(Node) -> [Node]) -> Tr
     nodes = children(row.node)
     for at, child in reverse nodes {
       invariant is_stacked(pending, waiting, nodes[at..], row.depth + 1)
+
+      // So no depth overflows.
+      invariant every next in pending { next.depth <= rows.size + 1 }
 
       pending.push(Row { depth: row.depth + 1, node: child })
     }
@@ -105,6 +111,9 @@ pub fn Tree.from_links<Node: Key + Copy + Owned, E>(
   while pending.pop() is some(row) {
     invariant is_tree(rows) and can_follow(pending, deepest_after(rows))
 
+    // So no depth overflows. `stet add` needs this said plainly.
+    invariant every next in pending { next.depth <= rows.size }
+
     // So the path is long enough to hold all of this row's ancestors.
     invariant path.size == deepest_after(rows)
 
@@ -119,15 +128,15 @@ pub fn Tree.from_links<Node: Key + Copy + Owned, E>(
     invariant is_route(path, roots, children) and every id in on_path { path.has(id) }
     invariant every next in pending { follows(path, next.depth, next.node, roots, children) }
 
-    for at, finished in path[row.depth..] {
-      invariant every id in on_path { path[..row.depth].has(id) or path[row.depth + at..].has(id) }
+    spec longer = path
+    while path.size > row.depth and path.pop() is some(finished) {
+      invariant row.depth <= path.size <= longer.size and path == longer[..path.size]
+      invariant every id in on_path { path.has(id) }
 
       _ = on_path.swap_remove(finished)
     }
 
-    path.truncate(row.depth)
     prove is_route(path + [row.node], roots, children)
-    prove every id in on_path { path.has(id) }
     if on_path.has(row.node) { fail Cycle { id: row.node } }
     on_path.add(row.node)
     path.push(row.node)
@@ -136,6 +145,9 @@ pub fn Tree.from_links<Node: Key + Copy + Owned, E>(
     linked = children(row.node)
     for at, child in reverse linked {
       invariant is_stacked(pending, waiting, linked[at..], row.depth + 1)
+
+      // So no depth overflows.
+      invariant every next in pending { next.depth <= rows.size + 1 }
 
       pending.push(Row { depth: row.depth + 1, node: child })
     }

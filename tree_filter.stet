@@ -224,8 +224,9 @@ fn Tree.hidden_run(self, why: [Reason?], position: Size) -> Placeholder {
   require position < why.size, why.size == @rows.size
   proved require includes_ancestors(@depths(), why) and why[position] is none
 
-  // So `cut` always moves on. This is kept short, since `stet add` doesn't use the longer claims.
-  claim result.nodes > 0
+  // So `cut` always moves on, and stays in range. This is kept short, since a user's `stet add` and
+  // `stet release` don't get that from the longer claims.
+  claim 0 < result.nodes <= @rows.size - position
 
   spec stop = position + result.nodes
   claim result.position == position and is_run(result, @depths())
