@@ -99,6 +99,16 @@ fn descendants_of(chosen: [Bool], depths: [Size], levels: Size?) -> List<Bool> {
   // `open` has the positions of the current node's chosen ancestors, with the nearest last.
   var marks = List<Bool>(), open = List<Size>()
   for at, depth in depths {
+    // The marks so far are right.
+    invariant every done in 0..at {
+      marks[done] == any top in 0..done {
+        chosen[top]
+          and is_above(depths, top, done)
+          and is_at_most(depths[done] - depths[top], levels)
+      }
+    }
+
+    // Each branch in `open` reaches this far, and is inside the one before it.
     invariant is_chain(open, chosen, depths, at)
 
     while open.last() is some(top) and depths[top] >= depth {

@@ -215,7 +215,6 @@ fn take_from_depth<Node>(edit stack: List<Row<Node>>, depth: Int) -> List<Node> 
     nodes.push(row.node)
   }
 
-  proof family_of_level((old stack).reversed(), 0, nodes, depth)
   nodes
 }
 
