@@ -16,6 +16,9 @@
 4. The nodes shown plus the counts in the placeholders equal the size of the original tree.
 5. Each run of hidden siblings becomes exactly one placeholder, in the place where the run was.
 6. Each node's mark says truly why it's there, and no node is shown without a reason.
+7. Making a tree from the caller's nodes, and nesting it again, keeps every node under its own parent
+   and in its order. So the rules above hold of the caller's own tree.
+8. Links are refused exactly if a cycle can be reached from a root.
 
 ## Other rules
 - A node that's shown as a sibling doesn't bring its children. They become a placeholder under it.

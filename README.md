@@ -87,15 +87,24 @@ Each entry is `:kept(Kept { node, reason, position })` or
 | `:descendant` | It's context below a match. |
 | `:sibling` | It's context beside a match. |
 
-**If what you bar is secret,** mind two things. Placeholders and positions count barred nodes. And
+**If what you bar is secret,** mind three things. Placeholders and positions count barred nodes.
 `kept.node` is your own node, which still holds all of its children, so show its fields and not the
-whole value.
+whole value. And an id with several parents is only hidden under those that are barred, so to hide it
+everywhere, bar the id itself.
 
-Time and memory grow in step with the number of nodes, and no call recurses, so any depth is fine.
-In [bench/main.stet](bench/main.stet), filtering ten million nodes takes about a second or less.
+## Time and memory
+They grow in step with the number of rows, and no call recurses, so any depth is fine. In
+[bench/main.stet](bench/main.stet), filtering ten million nodes takes about a second or less.
+
+`stet add` reports two loops that may not terminate. They're the walks in `from_nested` and
+`from_links`, which go on for as long as your `children` gives them more nodes.
+- `from_nested` ends if `children` returns a list that the node itself holds. It doesn't look for
+  cycles, so if `children` looks nodes up in a table, use `from_links`.
+- `from_links` ends if there's a limit to the ids that can be reached. But it lists a shared id's
+  whole branch under each parent, so a few dozen ids that share at every level can make billions of rows.
 
 ## What's proved
-For any `Tree` and context, and any test that always gives the same answer for a node:
+**Filtering.** For any `Tree`, context and test:
 - Every match outside a barred branch is shown, and every node that's shown has all of its ancestors.
 - Nodes keep their values, their depths and their order.
 - No node of a barred branch is shown.
@@ -103,15 +112,33 @@ For any `Tree` and context, and any test that always gives the same answer for a
 - Each placeholder stands for one whole run of hidden siblings, in its place, and both of its counts are right.
 - A node is shown exactly if one of the five reasons applies, and is marked with the first that does.
 
-It's also proved that `from_rows` accepts just the rows that skip no level, and leaves them as they
-are, and that no index in the package is out of range. The proofs are checked with Int nodes. The
-code is the same for other types.
+**The ways in and out.**
+- `from_nested` and `from_links` give a tree with just your roots, and under each node just its own
+  children, all in your order.
+- `from_links` only reports a `Cycle` for an id that can be reached from a root and leads back to itself.
+- `from_rows` accepts just the rows that skip no level, and leaves them as they are.
+- `to_nested` builds each node from what was built for its own children, in order, and returns what
+  was built for the roots.
+
+**From end to end.** [proved.stet](proved.stet) takes one nested type through `from_nested`, `filter`
+and `to_nested`, with any test and context. It proves the first five rules of filtering against the
+nested nodes themselves, and that without a filter they come back as they were.
+
+`filter`, `from_rows` and `to_nested` always end if your function does, and no index in the package
+is out of range.
+
+**Where the proofs stop.** They're checked with Int nodes and with that nested type, and the code is
+the same for other types. They cover a `test`, `children` or `build` that changes nothing and uses no
+port. They say nothing about a call that never returns.
 
 ## What's only tested
-- That `from_nested` and `from_links` list your nodes faithfully, that `from_links` finds cycles, and
-  that `to_nested` rebuilds the same shape.
-- When the test is called, and that its failure reaches you.
+- That `from_links` notices every cycle, and that the two walks end.
+- When your functions are called, that ones with effects work too, and that their failures reach you.
+- That nothing below a barred node, apart from the number of nodes, affects the result's marks,
+  counts or positions.
 - That trees 200,000 nodes deep or wide work.
+- That a new project can add the package, and release the example above.
 
-`filter` is also compared with a plain recursive model, on every tree of up to five nodes and on
-larger generated ones.
+On every tree of up to five nodes and on larger generated ones, `filter` is also compared with a
+plain recursive model, and the rules are checked from end to end by way of both `from_nested` and
+`from_links`.
