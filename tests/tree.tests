@@ -132,3 +132,23 @@ test "every way to link three ids is either walked to its end or refused" {
   expect not has_path(0, 4, links)
   expect rows == reading_order([expanded(0, links)], 0)
 }
+
+type Length = Int where 0 <= it <= 300
+
+test "a cycle of any length and at any depth is refused before it's walked twice" (
+  lead_in: Length,
+  around: Length,
+) {
+  // The ids form a chain, whose last links back to `lead_in`. Each has a leaf before the next one.
+  last = lead_in + around
+  var asked = Set<Int>()
+  expect Tree.from_links([0], id => {
+    if asked.has(id) { fail Endless {} }
+    asked.add(id)
+    if id < 0 {
+      []
+    } else {
+      [-1 - id, if id == last { lead_in } else { id + 1 }]
+    }
+  }) fails Cycle { id: lead_in }
+}
