@@ -116,6 +116,7 @@ They grow in step with the number of rows, and no call recurses, so any depth is
 - `from_nested` and `from_links` give a tree with just your roots, and under each node just its own
   children, all in your order.
 - `from_links` only reports a `Cycle` for an id that can be reached from a root and leads back to itself.
+- `from_links` never goes round a cycle. Each id that it lists was reached by a route with no id twice.
 - `from_rows` accepts just the rows that skip no level, and leaves them as they are.
 - `to_nested` builds each node from what was built for its own children, in order, and returns what
   was built for the roots.
@@ -132,7 +133,7 @@ the same for other types. They cover a `test`, `children` or `build` that change
 port. They say nothing about a call that never returns.
 
 ## What's only tested
-- That `from_links` notices every cycle, and that the two walks end.
+- That the two walks end.
 - When your functions are called, that ones with effects work too, and that their failures reach you.
 - That nothing below a barred node, apart from the number of nodes, affects the result's marks,
   counts or positions.

@@ -128,10 +128,16 @@ pub fn Tree.from_links<Node: Key + Copy + Owned, E>(
     invariant is_route(path, roots, children) and every id in on_path { path.has(id) }
     invariant every next in pending { follows(path, next.depth, next.node, roots, children) }
 
+    // The walk never goes round a cycle: the path leads to the latest row, and has no id twice. No
+    // claim can say so, since a walk that missed a cycle would never return. Don't prune these.
+    invariant if rows.last() is some(last) { path.last() == last.node }
+    invariant has_no_repeats(path) and every id in path { on_path.has(id) }
+
     spec longer = path
     while path.size > row.depth and path.pop() is some(finished) {
       invariant row.depth <= path.size <= longer.size and path == longer[..path.size]
       invariant every id in on_path { path.has(id) }
+      invariant every id in path { on_path.has(id) }
 
       _ = on_path.swap_remove(finished)
     }

@@ -31,6 +31,12 @@ spec fn is_route<Node: Key, E>(
   every at, id in ids { follows(ids, at, id, roots, children) }
 }
 
+spec fn has_no_repeats<Node: Key>(ids: [Node]) -> Bool {
+  every at in 0..ids.size {
+    every earlier in 0..at { ids[earlier] != ids[at] }
+  }
+}
+
 // Whether this id can come after the first `depth` ids of the route.
 spec fn follows<Node: Key, E>(
   route: [Node],
