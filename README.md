@@ -125,8 +125,8 @@ They grow in step with the number of rows, and no call recurses, so any depth is
 and `to_nested`, with any test and context. It proves the first five rules of filtering against the
 nested nodes themselves, and that without a filter they come back as they were.
 
-`filter`, `from_rows` and `to_nested` always end if your function does, and no index in the package
-is out of range.
+No call panics unless your function does, or memory runs out. `filter`, `from_rows` and `to_nested`
+always end if your function does.
 
 **Where the proofs stop.** They're checked with Int nodes and with that nested type, and the code is
 the same for other types. They cover a `test`, `children` or `build` that changes nothing and uses no

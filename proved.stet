@@ -98,19 +98,34 @@ spec fn has_match(topics: [Topic], test: fn(Topic) -> Verdict) -> Bool {
 pub data Problem { code: Int }
 
 // A generic function is only proved for what this package passes it. These calls pass on any
-// function at all, so that the claims aren't just proved for the closures above.
+// function at all, so that the claims aren't just proved for the closures above. Those claims are
+// only about calls that return, so these add that the package doesn't panic on any input.
 pub fn any_nested(roots: [Int], children: fn(Int) -> [Int]) -> Size {
+  claim never panics
+
   Tree.from_nested(roots, children).size()
 }
 
+pub fn any_rows(take rows: List<Row<Int>>) -> Size {
+  claim never panics
+
+  Tree.from_rows(rows).size()
+}
+
 pub fn any_links(roots: [Int], children: fn(Int) -> List<Int> fails Problem) -> Size {
+  claim never panics
+
   Tree.from_links(roots, children).size()
 }
 
 pub fn any_test(tree: Tree<Int>, test: fn(Int) -> Verdict fails Problem, context: Context) -> Size {
+  claim never panics
+
   tree.filter(test, context).size()
 }
 
 pub fn any_build(tree: Tree<Int>, build: fn(Int, take List<Int>) -> Int) -> List<Int> {
+  claim never panics
+
   tree.to_nested(build)
 }
