@@ -117,7 +117,8 @@ They grow in step with the number of rows, and no call recurses, so any depth is
   children, all in your order.
 - `from_links` only reports a `Cycle` for an id that can be reached from a root and leads back to itself.
 - `from_links` never goes round a cycle. Each id that it lists was reached by a route with no id twice.
-- `from_rows` accepts just the rows that skip no level, and leaves them as they are.
+- `from_rows` accepts just the rows that skip no level, and leaves them as they are. Otherwise it
+  reports the first that does.
 - `to_nested` builds each node from what was built for its own children, in order, and returns what
   was built for the roots.
 

@@ -24,6 +24,13 @@ pub fn Tree.from_rows(take rows: List<Row<Node>>) -> Tree<Node> fails NoParent {
   claim if succeeds { identical(result.rows, old rows) }
   claim terminates
 
+  // The row that's reported is the first that skips a level.
+  claim if fails NoParent(bad) {
+    bad.position < (old rows).size
+      and is_tree((old rows)[..bad.position])
+      and not is_tree((old rows)[..bad.position + 1])
+  }
+
   for position, row in rows {
     deepest = if position == 0 { 0 } else { rows[position - 1].depth + 1 }
     if row.depth > deepest { fail NoParent { position } }
