@@ -87,6 +87,9 @@ Each entry is `:kept(Kept { node, reason, position })` or
 | `:descendant` | It's context below a match. |
 | `:sibling` | It's context beside a match. |
 
+**To narrow a search, filter the original tree again.** If you filter a result, each of its
+placeholders counts as one node, and the new counts and positions are of that result's rows.
+
 **If what you bar is secret,** mind three things. Placeholders and positions count barred nodes.
 `kept.node` is your own node, which still holds all of its children, so show its fields and not the
 whole value. And an id with several parents is only hidden under those that are barred, so to hide it
@@ -102,6 +105,7 @@ They grow in step with the number of rows, and no call recurses, so any depth is
   cycles, so if `children` looks nodes up in a table, use `from_links`.
 - `from_links` ends if there's a limit to the ids that can be reached. But it lists a shared id's
   whole branch under each parent, so a few dozen ids that share at every level can make billions of rows.
+  If the links come from outside, count the calls in `children`, and fail when there are too many.
 
 ## What's proved
 **Filtering.** For any `Tree`, context and test:
@@ -135,7 +139,8 @@ port. They say nothing about a call that never returns.
 
 ## What's only tested
 - That the two walks end.
-- When your functions are called, that ones with effects work too, and that their failures reach you.
+- When your functions are called, and that ones with effects work too.
+- That a failure of `test`, or of `from_links`'s `children`, reaches you. The others aren't allowed to fail.
 - That nothing below a barred node, apart from the number of nodes, affects the result's marks,
   counts or positions.
 - That trees 200,000 nodes deep or wide work.

@@ -90,6 +90,12 @@ test "the largest context shows every neighbor" {
     == "a:sibling b:matched .c:descendant ..d:descendant e:sibling"
 }
 
+test "filtering a result again counts a placeholder as one node" {
+  found = parsed("a .b .c d+").filter(by_suffix)
+  expect found.rows.map(row => row.node.count()) == [3, 1]
+  expect found.filter(_ => :skip).rows.map(row => row.node.count()) == [2]
+}
+
 test "the test sees each node once, in order, and nothing below a barred one" {
   var seen = List<Text>()
   _ = parsed("a .b! ..c ...d! ..e .f+ g").filter(name => {
