@@ -52,7 +52,7 @@ pub fn reasons(depths: [Size], verdicts: [Verdict], context: Context) -> List<Re
   })
 }
 
-fn is_match(verdict: Verdict) -> Bool { verdict is :keep | :keep_branch }
+pub fn is_match(verdict: Verdict) -> Bool { verdict is :keep | :keep_branch }
 
 // Marks the nodes that have a chosen node somewhere below them.
 fn ancestors_of(chosen: [Bool], depths: [Size]) -> List<Bool> {

@@ -8,8 +8,13 @@ pub data Row<Node> { depth: Size, node: Node }
 
 // A tree with any number of roots. Its rows are in reading order: each node is followed by its
 // descendants, and then by its next sibling. A node's index in `rows` is called its position.
-pub type Tree<Node> { pub readonly rows: List<Row<Node>> }
+pub type Tree<Node> {
+  pub readonly rows: List<Row<Node>>,
+  selection: Selection? = none,  // Only the result of a search has one.
+}
   claim is_tree(@rows)
+
+Tree is Equal
 
 // The row at this position is too deep for any row above it to be its parent.
 pub data NoParent { position: Size }

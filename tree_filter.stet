@@ -7,7 +7,8 @@ must only panic explicitly
 
 part tree, tree_terms, entry_terms, proofs/tree
 
-import ./reasons
+import ./reasons { is_match }
+import ./selection { Selection }
 import ./terms {
   bars_whole_branches, includes_ancestors, is_above, is_in_branch, is_under_bar, true_reason,
 }
@@ -25,7 +26,13 @@ pub data Kept<Node> { node: Node, reason: Reason, position: Size }
 
 // Stands for a run of hidden siblings. `nodes` counts them and all of their descendants, and
 // `position` is where the first of them is in the original tree.
-pub data Placeholder { siblings: Size, nodes: Size, position: Size }
+pub data Placeholder {
+  siblings: Size,
+  nodes: Size,
+  matches: Size,   // How many of the nodes are matches.
+  openable: Size,  // How many of the siblings aren't barred.
+  position: Size,
+}
 
 // How many of the original tree's nodes this stands for.
 pub fn Entry.count(self) -> Size {
@@ -107,12 +114,11 @@ pub fn Tree.filter<Node: Copy, E>(
     }
   }
 
-  depths = @depths()
-  verdicts = @verdicts(test)
-  why = reasons.reasons(depths, verdicts, context)
-  proof reasons.ancestors_have_reasons(depths, verdicts, context, why)
-  @cut(why)
+  @cut(Selection.new(@depths(), @verdicts(test), context))
 }
+
+// How many matches the search found, whether or not they're shown. It's 0 if this isn't a result.
+pub fn Tree.total_matches(self) -> Size { @selection?.total else 0 }
 
 fn Tree.depths(self) -> List<Size> {
   claim result.size == @rows.size and every at in 0..@rows.size { result[at] == @rows[at].depth }
@@ -181,8 +187,10 @@ fn Tree.verdicts<Node, E>(self, test: fn(Node) -> Verdict fails E) -> List<Verdi
 }
 
 // Keeps the nodes that have a reason, and counts the others into placeholders.
-fn Tree.cut<Node: Copy>(self, why: [Reason?]) -> Tree<Entry<Node>> {
-  require why.size == @rows.size
+fn Tree.cut<Node: Copy>(self, take selection: Selection) -> Tree<Entry<Node>> {
+  spec why = (old selection).why
+
+  require selection.why.size == @rows.size
   proved require includes_ancestors(@depths(), why)
   claim result.rows.sum(row => span(row.node)) == @rows.size
   claim covers(result.rows, @rows.size) and has_longest_runs(result.rows)
@@ -205,23 +213,23 @@ fn Tree.cut<Node: Copy>(self, why: [Reason?]) -> Tree<Entry<Node>> {
     }
 
     row = @rows[position]
-    entry: Entry<Node> = if why[position] is some(reason) {
+    entry: Entry<Node> = if selection.why[position] is some(reason) {
       :kept(Kept { node: row.node, reason, position })
     } else {
-      :hidden(@hidden_run(why, position))
+      :hidden(@hidden_run(selection.verdicts.value, selection.why, position))
     }
 
     position += entry.count()
     rows.push(Row { depth: row.depth, node: entry })
   }
 
-  Tree { rows }
+  Tree { rows, selection }
 }
 
 // Measures the run that starts with a hidden node. It ends at a node that's shown, or with the last
 // descendant of its parent.
-fn Tree.hidden_run(self, why: [Reason?], position: Size) -> Placeholder {
-  require position < why.size, why.size == @rows.size
+fn Tree.hidden_run(self, verdicts: [Verdict], why: [Reason?], position: Size) -> Placeholder {
+  require position < why.size, why.size == @rows.size, verdicts.size == @rows.size
   proved require includes_ancestors(@depths(), why) and why[position] is none
 
   // So `cut` always moves on, and stays in range. This is kept short, since a user's `stet add` and
@@ -235,16 +243,21 @@ fn Tree.hidden_run(self, why: [Reason?], position: Size) -> Placeholder {
 
   spec var latest = position  // The run's last sibling so far.
   depth = @rows[position].depth
-  var siblings: Size = 1, end = position + 1
+  var siblings: Size = 0, matches: Size = 0, openable: Size = 0, end = position
   while end < @rows.size and why[end] is none and @rows[end].depth >= depth {
     invariant position <= latest < end <= @rows.size and @rows[latest].depth == depth
 
     spec latest = if @rows[end].depth == depth { end } else { latest }
-    if @rows[end].depth == depth { siblings += 1 }
+    if is_match(verdicts[end]) { matches += 1 }
+    if @rows[end].depth == depth {
+      siblings += 1
+      if verdicts[end] is not :bar { openable += 1 }
+    }
+
     end += 1
   }
 
   // A deeper node that's shown would have a hidden ancestor, so the run can't stop inside a branch.
   prove if end < @rows.size and @rows[end].depth > depth { is_above(@depths(), latest, end) }
-  Placeholder { siblings, nodes: end - position, position }
+  Placeholder { siblings, nodes: end - position, matches, openable, position }
 }

@@ -1,6 +1,6 @@
 // Compares the package with a slow model, which recurses over nested nodes.
 import tree_filter { Context, Entry, Kept, Placeholder, Reason, Row, Tree }
-import ./topics { Few, Step, Topic, has_hit, is_hit, size_of }
+import ./topics { Few, Step, Topic, has_hit, hits_in, is_hit, size_of }
 
 fn is_beside_hit(topic: Topic, family: [Topic], context: Context) -> Bool {
   allowed = family.filter(each => each.verdict != :bar)
@@ -33,7 +33,14 @@ fn model(family: [Topic], above: [Topic], context: Context) -> List<Row<Entry<Si
       rows.push(Row { depth, node: :kept(Kept { node: first.id, reason, position: first.id }) })
       rows.append(model(first.subtopics, above + [first], context))
     } else {
-      hidden = Placeholder { siblings: run.size, nodes: run.sum(size_of), position: first.id }
+      hidden = Placeholder {
+        siblings: run.size,
+        nodes: run.sum(size_of),
+        matches: run.flat_map(hits_in).size,
+        openable: run.count(topic => topic.verdict != :bar),
+        position: first.id,
+      }
+
       rows.push(Row { depth, node: :hidden(hidden) })
     }
   }
@@ -44,7 +51,8 @@ fn model(family: [Topic], above: [Topic], context: Context) -> List<Row<Entry<Si
 fn agrees(roots: [Topic], context: Context) -> Bool {
   rows = topics.reading_order(roots, 0)
   tree = Tree.from_rows(rows.map(row => Row { depth: row.depth, node: row.node.id }))
-  tree.filter(id => rows[id].node.verdict, context).rows == model(roots, [], context)
+  found = tree.filter(id => rows[id].node.verdict, context)
+  found.rows == model(roots, [], context) and found.total_matches() == roots.flat_map(hits_in).size
 }
 
 test "every tree of up to five nodes agrees with the model" {

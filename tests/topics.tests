@@ -11,6 +11,13 @@ pub fn has_hit(topic: Topic) -> Bool {
   topic.verdict != :bar and (is_hit(topic) or topic.subtopics.any(has_hit))
 }
 
+// The ids of the matches in this branch, in reading order.
+pub fn hits_in(topic: Topic) -> List<Size> {
+  if topic.verdict == :bar { return [] }
+  below = topic.subtopics.flat_map(hits_in)
+  if is_hit(topic) { [topic.id] + below } else { below }
+}
+
 pub fn reading_order(family: [Topic], depth: Size) -> List<Row<Topic>> {
   family.flat_map(topic => [Row { depth, node: topic }] + reading_order(topic.subtopics, depth + 1))
 }
