@@ -17,7 +17,7 @@ pub type Verdict =
 // Why a node is shown. If several reasons apply, it has the first of them.
 pub type Reason =
   | matched     // The test kept it.
-  | ancestor    // There's a match below it.
+  | ancestor    // There's a match below it, within the limit.
   | in_branch   // The test kept the whole branch of one of its ancestors.
   | descendant  // It's context, at most `below` levels under a match.
   | sibling     // It's context, one of the nearest siblings before or after a match.

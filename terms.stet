@@ -85,6 +85,43 @@ pub spec fn true_reason(depths: [Size], verdicts: [Verdict], context: Context, a
   if is_before or is_after { :sibling } else { none }
 }
 
+// How many matches there are in start..end.
+pub spec fn hits_in(verdicts: [Verdict], start: Int, end: Int) -> Int {
+  decreases max(end - start, 0)
+  claim 0 <= result <= max(end - start, 0)
+
+  if end <= start { return 0 }
+  hits_in(verdicts, start, end - 1) + if is_hit(verdicts, end - 1) { 1 } else { 0 }
+}
+
+// Whether the matches before this position have used up the limit.
+pub spec fn is_past(verdicts: [Verdict], limit: Size?, at: Int) -> Bool {
+  limit is some(most) and hits_in(verdicts, 0, at) >= most
+}
+
+// The same verdicts, but with :skip for each match that's past the limit.
+pub spec fn up_to(verdicts: [Verdict], limit: Size?) -> [Verdict] {
+  claim result.size == verdicts.size
+
+  range_list(0, verdicts.size).map(at => {
+    if is_hit(verdicts, at) and is_past(verdicts, limit, at) { Verdict.skip } else { verdicts[at] }
+  })
+}
+
+// A match that's past the limit is shown where a skipped node would be, but is marked as a match.
+pub spec fn limited_reason(
+  depths: [Size],
+  verdicts: [Verdict],
+  context: Context,
+  limit: Size?,
+  at: Int,
+) -> Reason? {
+  require 0 <= at < depths.size, depths.size == verdicts.size
+
+  reason = true_reason(depths, up_to(verdicts, limit), context, at)
+  if reason is not none and is_hit(verdicts, at) { :matched } else { reason }
+}
+
 // Everything below a barred node is barred.
 pub spec fn bars_whole_branches(depths: [Size], verdicts: [Verdict]) -> Bool {
   depths.size == verdicts.size and every at in 0..depths.size {

@@ -10,7 +10,8 @@ part tree, tree_terms, entry_terms, proofs/tree
 import ./reasons { is_match }
 import ./selection { Selection }
 import ./terms {
-  bars_whole_branches, includes_ancestors, is_above, is_in_branch, is_under_bar, true_reason,
+  bars_whole_branches, includes_ancestors, is_above, is_in_branch, is_past, is_under_bar,
+  limited_reason,
 }
 
 pub type Verdict = reasons.Verdict
@@ -45,7 +46,8 @@ pub fn Entry.count(self) -> Size {
 }
 
 // Returns the matches, their ancestors and their context, with a placeholder for each run of hidden
-// siblings.
+// siblings. If there's a limit, only that many matches bring anything with them. A later one is
+// shown only where a skipped node would be.
 //
 // The test is called once for each node, in reading order, but never below a node that it barred.
 // If it fails, so does this.
@@ -53,6 +55,7 @@ pub fn Tree.filter<Node: Copy, E>(
   self,
   test: fn(Node) -> Verdict fails E,
   context: Context = Context {},
+  limit: Size? = none,
 ) -> Tree<Entry<Node>> fails E {
   claim terminates
 
@@ -88,11 +91,11 @@ pub fn Tree.filter<Node: Copy, E>(
     }
   }
 
-  // A node that the test keeps is shown, unless the test bars one of its ancestors.
+  // Within the limit, a node that the test keeps is shown, unless it bars one of its ancestors.
   claim if succeeds {
     every at in 0..@rows.size {
       if test(@rows[at].node) returns verdict and verdict is :keep | :keep_branch {
-        shows(result.rows, at) or any top in 0..at {
+        shows(result.rows, at) or is_past(@verdicts(test), limit, at) or any top in 0..at {
           is_above(@depths(), top, at) and test(@rows[top].node) returns :bar
         }
       }
@@ -102,19 +105,20 @@ pub fn Tree.filter<Node: Copy, E>(
   // A node is shown exactly if it has a reason to be, and is marked with that reason.
   claim if succeeds {
     every at in 0..@rows.size {
-      shows(result.rows, at) == (true_reason(@depths(), @verdicts(test), context, at) is not none)
+      shows(result.rows, at)
+        == (limited_reason(@depths(), @verdicts(test), context, limit, at) is not none)
     }
   }
 
   claim if succeeds {
     every row in result.rows {
       if row.node is :kept(kept) {
-        true_reason(@depths(), @verdicts(test), context, kept.position) == kept.reason
+        limited_reason(@depths(), @verdicts(test), context, limit, kept.position) == kept.reason
       }
     }
   }
 
-  @cut(Selection.new(@depths(), @verdicts(test), context))
+  @cut(Selection.new(@depths(), @verdicts(test), context, limit))
 }
 
 // How many matches the search found, whether or not they're shown. It's 0 if this isn't a result.

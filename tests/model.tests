@@ -20,18 +20,30 @@ pub fn reason_for(topic: Topic, family: [Topic], above: [Topic], context: Contex
   none
 }
 
-fn model(family: [Topic], above: [Topic], context: Context) -> List<Row<Entry<Size>>> {
-  depth = above.size
+// The same topic, with every match skipped but these.
+fn with_only(topic: Topic, hits: [Size]) -> Topic {
+  Topic {
+    id: topic.id,
+    verdict: if is_hit(topic) and not hits.has(topic.id) { :skip } else { topic.verdict },
+    subtopics: topic.subtopics.map(each => with_only(each, hits)),
+  }
+}
+
+// Each topic's reason, in reading order.
+fn reasons_in(family: [Topic], above: [Topic], context: Context) -> List<Reason?> {
+  family.flat_map(topic => {
+    [reason_for(topic, family, above, context)]
+      + reasons_in(topic.subtopics, above + [topic], context)
+  })
+}
+
+fn rows_for(family: [Topic], depth: Size, why: [Reason?]) -> List<Row<Entry<Size>>> {
   var rows = List<Row<Entry<Size>>>()
-  for run in family.chunks_by(topic => if reason_for(topic, family, above, context) is none {
-    -1
-  } else {
-    topic.id
-  }) {
+  for run in family.chunks_by(topic => if why[topic.id] is none { -1 } else { topic.id }) {
     first = run[0]
-    if reason_for(first, family, above, context) is some(reason) {
+    if why[first.id] is some(reason) {
       rows.push(Row { depth, node: :kept(Kept { node: first.id, reason, position: first.id }) })
-      rows.append(model(first.subtopics, above + [first], context))
+      rows.append(rows_for(first.subtopics, depth + 1, why))
     } else {
       hidden = Placeholder {
         siblings: run.size,
@@ -48,11 +60,29 @@ fn model(family: [Topic], above: [Topic], context: Context) -> List<Row<Entry<Si
   rows
 }
 
-fn agrees(roots: [Topic], context: Context) -> Bool {
+data Model { roots: List<Topic>, context: Context, limit: Size? }
+
+fn Model.hits(self) -> List<Size> { @roots.flat_map(hits_in) }
+
+fn Model.reasons(self) -> List<Reason?> {
+  hits = @hits()
+  first = hits.first_items(@limit else hits.size)
+  var why = reasons_in(@roots.map(root => with_only(root, first)), [], @context)
+  for id in hits {
+    if why[id] is not none { why[id] = :matched }
+  }
+
+  why
+}
+
+fn Model.agrees(self, found: Tree<Entry<Size>>) -> Bool {
+  found.rows == rows_for(@roots, 0, @reasons()) and found.total_matches() == @hits().size
+}
+
+fn agrees(roots: [Topic], context: Context, limit: Size? = none) -> Bool {
   rows = topics.reading_order(roots, 0)
   tree = Tree.from_rows(rows.map(row => Row { depth: row.depth, node: row.node.id }))
-  found = tree.filter(id => rows[id].node.verdict, context)
-  found.rows == model(roots, [], context) and found.total_matches() == roots.flat_map(hits_in).size
+  Model { roots, context, limit }.agrees(tree.filter(id => rows[id].node.verdict, context, limit))
 }
 
 test "every tree of up to five nodes agrees with the model" {
@@ -62,4 +92,20 @@ test "every tree of up to five nodes agrees with the model" {
 
 test "larger trees agree with the model" (steps: List<Step>, before: Few, after: Few, below: Few) {
   expect agrees(topics.from_steps(steps), Context { before, after, below })
+}
+
+test "every tree of up to five nodes agrees with the model under a limit" {
+  context = each(Context {}, Context { before: 1, after: 2, below: 1 })
+  limit: Size = each(0..5)
+  topics.each_tree(5, roots => { expect agrees(roots, context, limit) })
+}
+
+test "larger trees agree with the model under a limit" (
+  steps: List<Step>,
+  before: Few,
+  after: Few,
+  below: Few,
+  limit: Few,
+) {
+  expect agrees(topics.from_steps(steps), Context { before, after, below }, limit)
 }

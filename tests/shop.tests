@@ -21,12 +21,12 @@ fn verdict(name: Str) -> Verdict {
   if name.lower_ascii().contains("tea") { :keep } else { :skip }
 }
 
-fn search(context: Context = Context {}) -> Tree<Entry<Text>> {
+fn search(limit: Size? = none, context: Context = Context {}) -> Tree<Entry<Text>> {
   var calls = 0
   found = shop().filter(name => {
     calls += 1
     verdict(name)
-  }, context)
+  }, context, limit)
 
   expect calls == 12
   found
@@ -55,3 +55,20 @@ test "a placeholder counts the siblings that aren't barred, and no barred node i
 }
 
 test "a tree that isn't a result has no matches" { expect shop().total_matches() == 0 }
+
+const most: Size = 1 << 56
+
+test "a limit that takes in every match changes nothing" {
+  expect written(search(each(3, 4, most))) == two_matches + kitchen
+}
+
+test "only the first matches are shown, and the rest are counted" {
+  expect written(search(0)) == "[3 14 3 2 @0]"
+  expect written(search(1)) == first_match + ".[3 4 1 2 @3]; [2 7 1 1 @7]"
+}
+
+const beside_first = first_match + ".[1 2 0 0 @3]; .Water sibling; .Black tea matched; "
+
+test "a match past the limit is marked as one where it's context" {
+  expect written(search(1, Context { after: 2 })) == beside_first + "[2 7 1 1 @7]"
+}
