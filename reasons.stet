@@ -21,6 +21,7 @@ pub type Reason =
   | in_branch   // The test kept the whole branch of one of its ancestors.
   | descendant  // It's context, at most `below` levels under a match.
   | sibling     // It's context, one of the nearest siblings before or after a match.
+  | opened      // A placeholder that hid it was opened.
 
 // The neighbors to show with each match. A barred sibling doesn't use up one of their places.
 pub data Context {

@@ -29,6 +29,55 @@ pub fn Selection.new(
   Selection { depths: Frozen.of(depths), verdicts: Frozen.of(verdicts), total, context, limit, why }
 }
 
+// Which of a placeholder's siblings to open. Barred ones are passed over, and don't count.
+pub type Siblings = all | first(Size) | last(Size)
+
+// No placeholder of the result starts at this position.
+pub data NoPlaceholder { position: Int }
+
+NoPlaceholder is Shown {
+  fn text(self) -> Text { "no placeholder starts at position {@position}" }
+}
+
+pub fn Selection.open(self, position: Int, siblings: Siblings) -> Selection fails NoPlaceholder {
+  if not @starts_run(position) { fail NoPlaceholder { position } }
+  openable = @openable_from(position)
+  chosen = match siblings {
+    :all => openable[..]
+    :first(count) => openable.first_items(count)
+    :last(count) => openable.last_items(count)
+  }
+
+  var why = @why
+  for at in chosen {
+    why[at] = if is_match(@verdicts[at]) { :matched } else { :opened }
+  }
+
+  Selection { ..self, why }
+}
+
+// A run starts at a hidden node if its previous sibling is shown, or for a first child, its parent.
+fn Selection.starts_run(self, position: Int) -> Bool {
+  if not 0 <= position < @why.size or @why[position] is not none { return false }
+  previous =
+    @depths[..position].find_last_where(depth => depth <= @depths[position]) else return true
+  @why[previous] is not none
+}
+
+// The siblings that aren't barred, in the run that starts here.
+fn Selection.openable_from(self, position: Size) -> List<Size> {
+  require position < @why.size
+
+  depth = @depths[position]
+  var openable = List<Size>(), at = position
+  while at < @why.size and @why[at] is none and @depths[at] >= depth {
+    if @depths[at] == depth and @verdicts[at] is not :bar { openable.push(at) }
+    at += 1
+  }
+
+  openable
+}
+
 // Returns each node's reason in a search with this limit.
 fn select(depths: [Size], verdicts: [Verdict], context: Context, limit: Size?) -> List<Reason?> {
   require depths.size == verdicts.size

@@ -17,6 +17,8 @@ import ./terms {
 pub type Verdict = reasons.Verdict
 pub type Reason = reasons.Reason
 pub type Context = reasons.Context
+pub type Siblings = selection.Siblings
+pub type NoPlaceholder = selection.NoPlaceholder
 
 // A node of a filtered tree.
 pub type Entry<Node> = kept(Kept<Node>) | hidden(Placeholder)
@@ -123,6 +125,32 @@ pub fn Tree.filter<Node: Copy, E>(
 
 // How many matches the search found, whether or not they're shown. It's 0 if this isn't a result.
 pub fn Tree.total_matches(self) -> Size { @selection?.total else 0 }
+
+// Returns a new result, in which siblings of the placeholder at this position are shown too. Their
+// children stay hidden. `found` has to come from a search of this tree.
+pub fn Tree.open<Node: Copy>(
+  self,
+  found: Tree<Entry<Node>>,
+  position: Int,
+  siblings: Siblings = :all,
+) -> Tree<Entry<Node>> fails NoPlaceholder | OtherTree {
+  @cut(@selection_of(found).open(position, siblings))
+}
+
+// The result didn't come from a search of this tree. Only the trees' shapes can be compared.
+pub data OtherTree {}
+
+OtherTree is Shown {
+  fn text(self) -> Text { "the result didn't come from a search of this tree" }
+}
+
+fn Tree.selection_of(self, found: Tree<Entry<Node>>) -> read Selection fails OtherTree {
+  from found
+
+  some(earlier) = found.selection else fail OtherTree {}
+  if earlier.depths.value != @depths() { fail OtherTree {} }
+  earlier
+}
 
 fn Tree.depths(self) -> List<Size> {
   claim result.size == @rows.size and every at in 0..@rows.size { result[at] == @rows[at].depth }

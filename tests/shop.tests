@@ -1,5 +1,5 @@
 // Limits, counts, opening and showing more, on one small catalog.
-import tree_filter { Context, Entry, Row, Tree, Verdict }
+import tree_filter { Context, Entry, NoPlaceholder, OtherTree, Row, Siblings, Tree, Verdict }
 
 // A dot is one level.
 const outline: List<Text> = [
@@ -71,4 +71,52 @@ const beside_first = first_match + ".[1 2 0 0 @3]; .Water sibling; .Black tea ma
 
 test "a match past the limit is marked as one where it's context" {
   expect written(search(1, Context { after: 2 })) == beside_first + "[2 7 1 1 @7]"
+}
+
+test "a position at which no placeholder starts is refused" {
+  position = each(2, 5, 14, 0, 4, 8, 12, -1, Int.min_value(), Int.max_value())
+  expect shop().open(search(1), position, each(Siblings.all, :first(0))) fails NoPlaceholder {
+    position,
+  }
+}
+
+test "the first or the last siblings are opened, and a barred one doesn't count" {
+  found = search(1)
+  expect written(shop().open(found, 3, :first(1)))
+    == first_match + ".[1 2 0 0 @3]; .Water opened; .[1 1 1 1 @6]; [2 7 1 1 @7]"
+  expect written(shop().open(found, 3, :last(1))) == two_matches + "[2 7 1 1 @7]"
+  expect found == search(1)
+}
+
+test "asking for too many siblings opens them all, and asking for none changes nothing" {
+  found = search(1)
+  expect written(shop().open(found, 3, each(Siblings.all, :first(3), :first(most), :last(most))))
+    == first_match + ".[1 2 0 0 @3]; .Water opened; .Black tea matched; [2 7 1 1 @7]"
+  expect shop().open(found, 3, each(Siblings.first(0), :last(0))) == found
+}
+
+const open_kitchen =
+  "Kitchen opened; .Pans opened; .Tea sets matched; ..[2 2 0 2 @10]; [1 2 0 0 @12]"
+
+test "an opened node brings nothing with it, and its children can be opened in turn" {
+  once = shop().open(search(1), 7)
+  expect written(once)
+    == first_match + ".[3 4 1 2 @3]; Kitchen opened; .[2 4 1 2 @8]; [1 2 0 0 @12]"
+  twice = shop().open(once, 8)
+  expect written(twice) == first_match + ".[3 4 1 2 @3]; " + open_kitchen
+  expect shop().open(twice, 12) == twice
+}
+
+test "a result is refused by a tree of another shape, and so are rows that no search returned" {
+  found = search(1)
+  flat = Tree.from_rows(shop().rows.map(row => Row { ..row, depth: 0 }))
+  shorter = Tree.from_rows(copy shop().rows[..13])
+  expect flat.open(found, 3) fails OtherTree {}
+  expect shorter.open(found, 3) fails OtherTree {}
+  expect shop().open(Tree.from_rows(found.rows), 3) fails OtherTree {}
+}
+
+test "the failures say what's wrong" {
+  expect "{NoPlaceholder { position: 5 }}" == "no placeholder starts at position 5"
+  expect "{OtherTree {}}" == "the result didn't come from a search of this tree"
 }
