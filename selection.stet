@@ -78,6 +78,33 @@ fn Selection.openable_from(self, position: Size) -> List<Size> {
   openable
 }
 
+pub fn Selection.show_more(self, count: Size) -> Selection {
+  limit = @raised_limit(count)
+  var why = select(@depths.value, @verdicts.value, @context, limit)
+
+  // A higher limit takes no reason away, so this only brings back the nodes that were opened.
+  for at, earlier in @why {
+    if why[at] is none { why[at] = earlier }
+  }
+
+  Selection { ..self, limit, why }
+}
+
+// The limit that just takes in the first `count` hidden matches, or none if there aren't that many.
+fn Selection.raised_limit(self, count: Size) -> Size? {
+  if count == 0 { return @limit }
+  var matches: Size = 0, hidden: Size = 0
+  for at, verdict in @verdicts {
+    if is_match(verdict) {
+      matches += 1
+      if @why[at] is none { hidden += 1 }
+      if hidden == count { return matches }
+    }
+  }
+
+  none
+}
+
 // Returns each node's reason in a search with this limit.
 fn select(depths: [Size], verdicts: [Verdict], context: Context, limit: Size?) -> List<Reason?> {
   require depths.size == verdicts.size

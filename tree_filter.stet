@@ -137,6 +137,14 @@ pub fn Tree.open<Node: Copy>(
   @cut(@selection_of(found).open(position, siblings))
 }
 
+// Returns a new result, whose limit is just high enough to take in the first `count` matches that
+// are hidden now. If fewer are hidden, it has no limit. What was opened is still shown. `found` has
+// to come from a search of this tree.
+pub fn Tree.show_more<Node: Copy>(self, found: Tree<Entry<Node>>, count: Size) -> Tree<Entry<Node>>
+    fails OtherTree {
+  @cut(@selection_of(found).show_more(count))
+}
+
 // The result didn't come from a search of this tree. Only the trees' shapes can be compared.
 pub data OtherTree {}
 

@@ -107,11 +107,39 @@ test "an opened node brings nothing with it, and its children can be opened in t
   expect shop().open(twice, 12) == twice
 }
 
+test "asking for every hidden match, or for more, gives the answer with no limit" {
+  expect written(shop().show_more(search(0), each(3, 4, most))) == two_matches + kitchen
+}
+
+test "asking for no more changes nothing" {
+  found = shop().open(search(1), 7)
+  expect shop().show_more(found, 0) == found
+}
+
+test "a match that's shown already doesn't count as one more" {
+  expect written(shop().show_more(search(1, Context { after: 2 }), 1)) == beside_first + kitchen
+}
+
+test "what was opened stays open, and takes an earlier reason if it gains one" {
+  found = shop().open(shop().open(search(1), 7), 8)
+  expect written(shop().show_more(found, 1)) == two_matches + open_kitchen
+  expect written(shop().show_more(found, 2))
+    == two_matches + "Kitchen ancestor; .Pans opened; " + tea_sets
+}
+
+test "with no match hidden, asking for one more still lifts the limit" {
+  found = shop().show_more(shop().open(shop().open(search(1), 7), 8), 1)
+  expect shop().show_more(found, 0) == found
+  expect written(shop().show_more(found, 1))
+    == two_matches + "Kitchen ancestor; .Pans opened; " + tea_sets
+}
+
 test "a result is refused by a tree of another shape, and so are rows that no search returned" {
   found = search(1)
   flat = Tree.from_rows(shop().rows.map(row => Row { ..row, depth: 0 }))
   shorter = Tree.from_rows(copy shop().rows[..13])
   expect flat.open(found, 3) fails OtherTree {}
+  expect flat.show_more(found, 0) fails OtherTree {}
   expect shorter.open(found, 3) fails OtherTree {}
   expect shop().open(Tree.from_rows(found.rows), 3) fails OtherTree {}
 }
