@@ -63,3 +63,44 @@ test "an id with two parents is only barred under the one that's barred" {
   shown = found.rows.filter_map(row => if row.node is :kept(kept) { kept.position } else { none })
   expect shown == [0, 3, 4]
 }
+
+// Searches with a limit, shows one more, and then opens placeholders for as long as any can be
+// opened. It returns each result's rows, with an id in place of each topic.
+fn browsed(roots: [Topic], limit: Size) -> List<List<Row<Entry<Size>>>> {
+  tree = Tree.from_nested(roots, topic => topic.subtopics)
+  var tested = List<Size>(), pages = List<List<Row<Entry<Size>>>>()
+  first = tree.filter(topic => {
+    tested.push(topic.id)
+    topic.verdict
+  }, limit: limit)
+
+  var found = tree.show_more(first, 1)
+  loop {
+    expect found.total_matches() == roots.flat_map(topics.hits_in).size
+    pages.push(found.rows.map(row => Row { depth: row.depth, node: topics.by_id(row.node) }))
+    closed = found.rows.filter_map(row => {
+      if row.node is :hidden(run) and run.openable > 0 { run.position } else { none }
+    })
+
+    found = tree.open(found, closed.last() else break)
+  }
+
+  expect tested == roots.flat_map(reachable)
+  pages
+}
+
+fn allowed(topic: Topic) -> List<Size> {
+  if topic.verdict == :bar { [] } else { [topic.id] + topic.subtopics.flat_map(allowed) }
+}
+
+test "opening everything shows all but the barred branches, and tells nothing of what's in them" (
+  steps: List<Step>,
+  limit: Few,
+) {
+  roots = topics.from_steps(steps)
+  pages = browsed(roots, limit)
+  shown =
+    pages[pages.size - 1].filter_map(row => if row.node is :kept(kept) { kept.node } else { none })
+  expect shown == roots.flat_map(allowed)
+  expect browsed(roots.map(with_other_secrets), limit) == pages
+}

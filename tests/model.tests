@@ -1,5 +1,5 @@
 // Compares the package with a slow model, which recurses over nested nodes.
-import tree_filter { Context, Entry, Kept, Placeholder, Reason, Row, Tree }
+import tree_filter { Context, Entry, Kept, NoPlaceholder, Placeholder, Reason, Row, Siblings, Tree }
 import ./topics { Few, Step, Topic, has_hit, hits_in, is_hit, size_of }
 
 fn is_beside_hit(topic: Topic, family: [Topic], context: Context) -> Bool {
@@ -60,7 +60,7 @@ fn rows_for(family: [Topic], depth: Size, why: [Reason?]) -> List<Row<Entry<Size
   rows
 }
 
-data Model { roots: List<Topic>, context: Context, limit: Size? }
+data Model { roots: List<Topic>, context: Context, limit: Size?, opened: List<Size> = [] }
 
 fn Model.hits(self) -> List<Size> { @roots.flat_map(hits_in) }
 
@@ -68,6 +68,7 @@ fn Model.reasons(self) -> List<Reason?> {
   hits = @hits()
   first = hits.first_items(@limit else hits.size)
   var why = reasons_in(@roots.map(root => with_only(root, first)), [], @context)
+  for id in @opened { why[id] = why[id] else :opened }
   for id in hits {
     if why[id] is not none { why[id] = :matched }
   }
@@ -75,14 +76,52 @@ fn Model.reasons(self) -> List<Reason?> {
   why
 }
 
+fn Model.rows(self) -> List<Row<Entry<Size>>> { rows_for(@roots, 0, @reasons()) }
+
+fn Model.placeholders(self) -> List<Placeholder> {
+  @rows().filter_map(row => if row.node is :hidden(run) { run } else { none })
+}
+
+fn Model.open(self, run: Placeholder, siblings: Siblings) -> Model {
+  all = topics.reading_order(@roots, 0)
+  ids = all[run.position..run.position + run.nodes]
+    .filter(row => row.depth == all[run.position].depth and row.node.verdict != :bar)
+    .map(row => row.node.id)
+
+  chosen = match siblings {
+    :all => ids[..]
+    :first(count) => ids[..min(count, ids.size)]
+    :last(count) => ids[max(ids.size - count, 0)..]
+  }
+
+  Model { ..self, opened: @opened + chosen }
+}
+
+fn Model.show_more(self, count: Size) -> Model {
+  if count == 0 { return self }
+  why = @reasons()
+  last = @hits().filter(id => why[id] is none).get(count - 1)
+    else return Model { ..self, limit: none }
+  Model { ..self, limit: @hits().count(id => id <= last) }
+}
+
 fn Model.agrees(self, found: Tree<Entry<Size>>) -> Bool {
-  found.rows == rows_for(@roots, 0, @reasons()) and found.total_matches() == @hits().size
+  found.rows == @rows() and found.total_matches() == @hits().size
+}
+
+fn Model.tree(self) -> Tree<Size> {
+  rows = topics.reading_order(@roots, 0)
+  Tree.from_rows(rows.map(row => Row { depth: row.depth, node: row.node.id }))
+}
+
+fn Model.search(self) -> Tree<Entry<Size>> {
+  rows = topics.reading_order(@roots, 0)
+  @tree().filter(id => rows[id].node.verdict, @context, @limit)
 }
 
 fn agrees(roots: [Topic], context: Context, limit: Size? = none) -> Bool {
-  rows = topics.reading_order(roots, 0)
-  tree = Tree.from_rows(rows.map(row => Row { depth: row.depth, node: row.node.id }))
-  Model { roots, context, limit }.agrees(tree.filter(id => rows[id].node.verdict, context, limit))
+  model = Model { roots, context, limit }
+  model.agrees(model.search())
 }
 
 test "every tree of up to five nodes agrees with the model" {
@@ -108,4 +147,82 @@ test "larger trees agree with the model under a limit" (
   limit: Few,
 ) {
   expect agrees(topics.from_steps(steps), Context { before, after, below }, limit)
+}
+
+// Tries every step from this result, and goes on from each until `steps` have been taken.
+fn check_steps(model: Model, tree: Tree<Size>, found: Tree<Entry<Size>>, steps: Size) {
+  expect model.agrees(found)
+  if steps == 0 { return }
+  runs = model.placeholders()
+  for position in -1..=tree.size() {
+    if runs.first_where(run => run.position == position) is some(run) {
+      for siblings in [Siblings.all, :first(1), :last(1)] {
+        check_steps(
+          model.open(run, siblings),
+          tree,
+          tree.open(found, position, siblings),
+          steps - 1,
+        )
+      }
+    } else {
+      expect tree.open(found, position) fails NoPlaceholder { position }
+    }
+  }
+
+  for count in 1..=2 {
+    check_steps(model.show_more(count), tree, tree.show_more(found, count), steps - 1)
+  }
+}
+
+test "any two steps agree with the model, in every tree of up to four nodes" {
+  context = each(Context {}, Context { before: 1, after: 1, below: 1 })
+  limit: Size = each(0, 1)
+  topics.each_tree(4, roots => {
+    model = Model { roots, context, limit }
+    check_steps(model, model.tree(), model.search(), 2)
+  })
+}
+
+// To open, a click picks one of the placeholders by number. To go back, it picks an earlier result.
+type Click = open_all(u8) | open_first(u8, Few) | open_last(u8, Few) | more(Few) | back(u8)
+
+data Visit { model: Model, found: Tree<Entry<Size>> }
+
+fn Visit.open(self, tree: Tree<Size>, pick: u8, siblings: Siblings) -> Visit {
+  runs = @model.placeholders()
+  if runs.is_empty() { return self }
+  run = runs[Int(pick) % runs.size]
+  Visit { model: @model.open(run, siblings), found: tree.open(@found, run.position, siblings) }
+}
+
+test "any series of clicks agrees with the model, and leaves the earlier results as they were" (
+  steps: List<Step>,
+  before: Few,
+  after: Few,
+  below: Few,
+  limit: Few?,
+  clicks: List<Click>,
+) {
+  model = Model {
+    roots: topics.from_steps(steps),
+    context: Context { before, after, below },
+    limit,
+  }
+
+  tree = model.tree()
+  var history: List<Visit> = [Visit { model, found: model.search() }]
+  for click in clicks {
+    now = history[history.size - 1]
+    history.push(match click {
+      :open_all(pick) => now.open(tree, pick, :all)
+      :open_first(pick, count) => now.open(tree, pick, :first(count))
+      :open_last(pick, count) => now.open(tree, pick, :last(count))
+      :more(count) => {
+        Visit { model: now.model.show_more(count), found: tree.show_more(now.found, count) }
+      }
+      :back(pick) => history[Int(pick) % history.size]
+    })
+  }
+
+  for visit in history { expect visit.model.agrees(visit.found) }
 }
