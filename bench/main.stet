@@ -46,5 +46,13 @@ fn main() {
 
       if found.rows.sum(row => row.node.count()) != size { panic("the counts don't add up") }
     }
+
+    first = timed("filter, with a limit of 20", () => {
+      tree.filter(item => verdict(item.id, 1), context, 20)
+    })
+
+    more = timed("show_more", () => tree.show_more(first, 20))
+    last = more.rows.last_where(row => row.node is :hidden(_)) else panic("nothing is hidden")
+    if last.node is :hidden(run) { _ = timed("open", () => tree.open(more, run.position)) }
   }
 }
