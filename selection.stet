@@ -1,7 +1,14 @@
 // What a result remembers of its search. It holds none of the caller's nodes, so a search doesn't
 // have to copy the tree, and its result doesn't borrow it.
 
+part proofs/selection
+
 import ./reasons { Context, Reason, Verdict, is_match }
+import ./terms {
+  allowed_at, bars_whole_branches, hidden_hits, hits_in, includes_ancestors, is_above, is_hit,
+  is_past, is_picked, is_raised, is_run_start, is_true_mark, limited_reason, opened_reason, run_end,
+  true_reason, up_to, are_near,
+}
 
 // Each list has an item for every node of the original tree. The results that come from one search
 // share the Frozen ones.
@@ -13,6 +20,13 @@ pub type Selection {
   pub readonly limit: Size?,
   pub readonly why: List<Reason?>,  // It's none for a node that's hidden.
 }
+  claim @depths.size == @why.size and @verdicts.size == @why.size
+  claim @total == hits_in(@verdicts.value, 0, @why.size)
+  claim bars_whole_branches(@depths.value, @verdicts.value)
+  claim includes_ancestors(@depths.value, @why)
+  claim every at, mark in @why {
+    is_true_mark(mark, @depths.value, @verdicts.value, @context, @limit, at)
+  }
 
 Selection is Equal
 
@@ -23,9 +37,16 @@ pub fn Selection.new(
   limit: Size?,
 ) -> Selection {
   require depths.size == verdicts.size
+  proved require bars_whole_branches(depths, verdicts)
+  claim result.depths.value == old depths and result.verdicts.value == old verdicts
+  claim result.context == context and result.limit == limit
+  claim every at, mark in result.why {
+    mark == limited_reason(old depths, old verdicts, context, limit, at)
+  }
 
   why = select(depths, verdicts, context, limit)
   total = verdicts.count(is_match)
+  proof hits_are_counted(verdicts, verdicts.size)
   Selection { depths: Frozen.of(depths), verdicts: Frozen.of(verdicts), total, context, limit, why }
 }
 
@@ -40,6 +61,21 @@ NoPlaceholder is Shown {
 }
 
 pub fn Selection.open(self, position: Int, siblings: Siblings) -> Selection fails NoPlaceholder {
+  claim succeeds == is_run_start(@depths.value, @why, position)
+  claim if fails NoPlaceholder(refused) { refused.position == position }
+  claim if succeeds { @is_same_search(result) and result.limit == @limit }
+  claim if succeeds {
+    end = run_end(@depths.value, @why, @depths[position], position)
+    every at, mark in result.why {
+      mark
+        == if is_picked(@depths.value, @verdicts.value, position, end, siblings, at) {
+          opened_reason(@verdicts.value, at)
+        } else {
+          @why[at]
+        }
+    }
+  }
+
   if not @starts_run(position) { fail NoPlaceholder { position } }
   openable = @openable_from(position)
   chosen = match siblings {
@@ -48,8 +84,31 @@ pub fn Selection.open(self, position: Int, siblings: Siblings) -> Selection fail
     :last(count) => openable.last_items(count)
   }
 
+  spec depth = @depths[position]
+  spec end = run_end(@depths.value, @why, depth, position)
+  prove every at in position..end {
+    allowed_at(@depths.value, @verdicts.value, depth, position, end)
+      == allowed_at(@depths.value, @verdicts.value, depth, position, at + 1)
+        + allowed_at(@depths.value, @verdicts.value, depth, at + 1, end)
+  } by {
+    allowed_splits(@depths.value, @verdicts.value, depth, position, at + 1, end)
+  }
+
+  prove every at in 0..@why.size {
+    chosen.has(at) == is_picked(@depths.value, @verdicts.value, position, end, siblings, at)
+  }
+
   var why = @why
-  for at in chosen {
+  for done, at in chosen {
+    invariant why.size == @why.size and every other, mark in why {
+      mark
+        == if chosen[..done].has(other) {
+          opened_reason(@verdicts.value, other)
+        } else {
+          @why[other]
+        }
+    }
+
     why[at] = if is_match(@verdicts[at]) { :matched } else { :opened }
   }
 
@@ -58,6 +117,8 @@ pub fn Selection.open(self, position: Int, siblings: Siblings) -> Selection fail
 
 // A run starts at a hidden node if its previous sibling is shown, or for a first child, its parent.
 fn Selection.starts_run(self, position: Int) -> Bool {
+  claim result == is_run_start(@depths.value, @why, position)
+
   if not 0 <= position < @why.size or @why[position] is not none { return false }
   previous =
     @depths[..position].find_last_where(depth => depth <= @depths[position]) else return true
@@ -68,9 +129,15 @@ fn Selection.starts_run(self, position: Int) -> Bool {
 fn Selection.openable_from(self, position: Size) -> List<Size> {
   require position < @why.size
 
+  spec end = run_end(@depths.value, @why, @depths[position], position)
+  claim lists_allowed(result, @depths.value, @verdicts.value, position, end)
+
   depth = @depths[position]
   var openable = List<Size>(), at = position
   while at < @why.size and @why[at] is none and @depths[at] >= depth {
+    invariant position <= at <= end
+    invariant lists_allowed(openable, @depths.value, @verdicts.value, position, at)
+
     if @depths[at] == depth and @verdicts[at] is not :bar { openable.push(at) }
     at += 1
   }
@@ -79,7 +146,22 @@ fn Selection.openable_from(self, position: Size) -> List<Size> {
 }
 
 pub fn Selection.show_more(self, count: Size) -> Selection {
+  claim @is_same_search(result) and is_raised(result.limit, @limit, @verdicts.value, @why, count)
+  claim every at, mark in result.why {
+    mark
+      == (limited_reason(@depths.value, @verdicts.value, @context, result.limit, at) else @why[at])
+  }
+
   limit = @raised_limit(count)
+  prove is_no_lower(limit, @limit)
+  prove every at in 0..@why.size {
+    if limited_reason(@depths.value, @verdicts.value, @context, @limit, at) is not none {
+      limited_reason(@depths.value, @verdicts.value, @context, limit, at) is not none
+    }
+  } by {
+    reason_stays(@depths.value, @verdicts.value, @context, @limit, limit, at)
+  }
+
   var why = select(@depths.value, @verdicts.value, @context, limit)
 
   // A higher limit takes no reason away, so this only brings back the nodes that were opened.
@@ -92,9 +174,14 @@ pub fn Selection.show_more(self, count: Size) -> Selection {
 
 // The limit that just takes in the first `count` hidden matches, or none if there aren't that many.
 fn Selection.raised_limit(self, count: Size) -> Size? {
+  claim is_raised(result, @limit, @verdicts.value, @why, count)
+
   if count == 0 { return @limit }
   var matches: Size = 0, hidden: Size = 0
   for at, verdict in @verdicts {
+    invariant matches == hits_in(@verdicts.value, 0, at)
+    invariant hidden == hidden_hits(@verdicts.value, @why, at) and hidden < count
+
     if is_match(verdict) {
       matches += 1
       if @why[at] is none { hidden += 1 }
@@ -108,8 +195,12 @@ fn Selection.raised_limit(self, count: Size) -> Size? {
 // Returns each node's reason in a search with this limit.
 fn select(depths: [Size], verdicts: [Verdict], context: Context, limit: Size?) -> List<Reason?> {
   require depths.size == verdicts.size
+  proved require bars_whole_branches(depths, verdicts)
+  claim result.size == depths.size and includes_ancestors(depths, result)
+  claim every at, mark in result { mark == limited_reason(depths, verdicts, context, limit, at) }
 
   var why = reasons.reasons(depths, within_limit(verdicts, limit), context)
+  proof reasons.ancestors_have_reasons(depths, up_to(verdicts, limit), context, why)
   for at, verdict in verdicts {
     if is_match(verdict) and why[at] is not none { why[at] = :matched }
   }
@@ -119,9 +210,13 @@ fn select(depths: [Size], verdicts: [Verdict], context: Context, limit: Size?) -
 
 // Turns the matches that are past the limit into skipped nodes.
 fn within_limit(verdicts: [Verdict], limit: Size?) -> List<Verdict> {
+  claim result == up_to(verdicts, limit)
+
   var limited = copy verdicts, earlier: Size = 0
   most = limit else return limited
   for at, verdict in verdicts {
+    invariant earlier == hits_in(verdicts, 0, at)
+
     if is_match(verdict) {
       if earlier >= most { limited[at] = :skip }
       earlier += 1
@@ -129,4 +224,12 @@ fn within_limit(verdicts: [Verdict], limit: Size?) -> List<Verdict> {
   }
 
   limited
+}
+
+// Whether they have the same tree, verdicts and context.
+pub spec fn Selection.is_same_search(self, other: Selection) -> Bool {
+  @depths.value == other.depths.value
+    and @verdicts.value == other.verdicts.value
+    and @context == other.context
+    and @total == other.total
 }

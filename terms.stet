@@ -4,6 +4,7 @@
 // depths. A node's descendants are the nodes that follow it for as long as they're deeper.
 
 import ./reasons { Context, Reason, Verdict }
+import ./selection { Siblings }
 
 // Whether `top` is an ancestor of `at`.
 pub spec fn is_above(depths: [Size], top: Int, at: Int) -> Bool {
@@ -143,4 +144,98 @@ pub spec fn includes_ancestors(depths: [Size], why: [Reason?]) -> Bool {
 // Whether one of the node's ancestors is barred.
 pub spec fn is_under_bar(depths: [Size], verdicts: [Verdict], at: Int) -> Bool {
   any top, verdict in verdicts { verdict == :bar and is_above(depths, top, at) }
+}
+
+pub spec fn opened_reason(verdicts: [Verdict], at: Int) -> Reason {
+  if is_hit(verdicts, at) { :matched } else { :opened }
+}
+
+// A node has the reason that a search with this limit gives it. If that gives it none, it's hidden,
+// or else it isn't barred and is marked as an opened node is.
+pub spec fn is_true_mark(
+  mark: Reason?,
+  depths: [Size],
+  verdicts: [Verdict],
+  context: Context,
+  limit: Size?,
+  at: Int,
+) -> Bool {
+  require 0 <= at < depths.size, depths.size == verdicts.size
+
+  if limited_reason(depths, verdicts, context, limit, at) is some(reason) { return mark == reason }
+  mark is none or (verdicts[at] != :bar and mark == opened_reason(verdicts, at))
+}
+
+// Whether this node is hidden, and its previous sibling is shown, or else its parent if it has one.
+pub spec fn is_run_start(depths: [Size], why: [Reason?], at: Int) -> Bool {
+  require depths.size == why.size
+
+  0 <= at < why.size and why[at] is none and every previous in 0..at {
+    if depths[previous] <= depths[at] and every k in previous + 1..at { depths[k] > depths[at] } {
+      why[previous] is not none
+    }
+  }
+}
+
+// The first position from `start` on whose node is shown, or is shallower than `depth`.
+pub spec fn run_end(depths: [Size], why: [Reason?], depth: Int, start: Int) -> Int {
+  require depths.size == why.size, 0 <= start <= why.size
+  decreases why.size - start
+  claim start <= result <= why.size
+  claim every at in start..result { why[at] is none and depths[at] >= depth }
+  claim result == why.size or why[result] is not none or depths[result] < depth
+
+  if start < why.size and why[start] is none and depths[start] >= depth {
+    run_end(depths, why, depth, start + 1)
+  } else {
+    start
+  }
+}
+
+// Whether this node is one of the siblings to open, in the run start..end.
+pub spec fn is_picked(
+  depths: [Size],
+  verdicts: [Verdict],
+  start: Int,
+  end: Int,
+  siblings: Siblings,
+  at: Int,
+) -> Bool {
+  0 <= start <= at < end <= depths.size
+    and depths[at] == depths[start]
+    and verdicts.get(at) != :bar
+    and match siblings {
+      :all => true
+      :first(count) => allowed_at(depths, verdicts, depths[start], start, at) < count
+      :last(count) => allowed_at(depths, verdicts, depths[start], at + 1, end) < count
+    }
+}
+
+// How many of the matches before `end` are hidden.
+pub spec fn hidden_hits(verdicts: [Verdict], why: [Reason?], end: Int) -> Int {
+  require end <= why.size
+  decreases max(end, 0)
+  claim result >= 0
+
+  if end <= 0 { return 0 }
+  is_hidden = is_hit(verdicts, end - 1) and why[end - 1] is none
+  hidden_hits(verdicts, why, end - 1) + if is_hidden { 1 } else { 0 }
+}
+
+// Whether `limit` is what asking for `count` more matches should make of the `earlier` one.
+pub spec fn is_raised(
+  limit: Size?,
+  earlier: Size?,
+  verdicts: [Verdict],
+  why: [Reason?],
+  count: Size,
+) -> Bool {
+  if count == 0 { return limit == earlier }
+  most = limit else return hidden_hits(verdicts, why, why.size) < count
+  any last in 0..why.size {
+    is_hit(verdicts, last)
+      and why[last] is none
+      and hidden_hits(verdicts, why, last + 1) == count
+      and hits_in(verdicts, 0, last + 1) == most
+  }
 }
