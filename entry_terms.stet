@@ -61,3 +61,53 @@ internal spec fn has_longest_runs<Node>(rows: [Row<Entry<Node>>]) -> Bool {
     }
   }
 }
+
+// How many matches an entry stands for.
+internal spec fn matches_in<Node>(entry: Entry<Node>) -> Int {
+  match entry {
+    :kept(kept) => if kept.reason == :matched { 1 } else { 0 }
+    :hidden(run) => run.matches
+  }
+}
+
+// The row has its node's mark, or stands for nodes that are all hidden and counts them correctly.
+internal spec fn is_selected<Node>(row: Row<Entry<Node>>, selected: Selection) -> Bool {
+  end = start(row.node) + span(row.node)
+  end <= selected.why.size and match row.node {
+    :kept(kept) => selected.why[kept.position] == kept.reason
+    :hidden(run) => {
+      (every at in run.position..end { selected.why[at] is none })
+        and run.matches == hits_in(selected.verdicts.value, run.position, end)
+        and run.openable == allowed_at(
+          selected.depths.value, selected.verdicts.value, row.depth, run.position, end,
+        )
+    }
+  }
+}
+
+// The rows show just the nodes of this tree that the result's selection marks, and count the
+// others. Selection's own claims say that those marks are true, include all ancestors and respect
+// the bars.
+internal spec fn is_result<Node>(found: Tree<Entry<Node>>, tree: Tree<Node>) -> Bool {
+  selected = found.selection else return false
+  depths = selected.depths.value
+  depths.size == tree.rows.size
+    and (every at, row in tree.rows { depths[at] == row.depth })
+    and covers(found.rows, tree.rows.size)
+    and has_longest_runs(found.rows)
+    and (every row in found.rows {
+      is_faithful(row, tree.rows, depths) and is_selected(row, selected)
+    })
+    and (every at, mark in selected.why { shows(found.rows, at) == (mark is not none) })
+    and found.rows.sum(row => span(row.node)) == tree.rows.size
+    and found.rows.sum(row => matches_in(row.node)) == selected.total
+}
+
+// They come from the same search, and the later one hides no node that the earlier one showed.
+internal spec fn is_later<Node>(later: Tree<Node>, earlier: Tree<Node>) -> Bool {
+  now = later.selection else return false
+  was = earlier.selection else return false
+  was.is_same_search(now) and every at, mark in was.why {
+    if mark is not none { now.why[at] is not none }
+  }
+}

@@ -10,7 +10,7 @@ pub data Row<Node> { depth: Size, node: Node }
 // descendants, and then by its next sibling. A node's index in `rows` is called its position.
 pub type Tree<Node> {
   pub readonly rows: List<Row<Node>>,
-  selection: Selection? = none,  // Only the result of a search has one.
+  internal readonly selection: Selection? = none,  // Only the result of a search has one.
 }
   claim is_tree(@rows)
 

@@ -5,13 +5,13 @@ pub module
 
 must only panic explicitly
 
-part tree, tree_terms, entry_terms, proofs/tree
+part tree, tree_terms, entry_terms, proofs/tree, proofs/entries
 
 import ./reasons { is_match }
 import ./selection { Selection }
 import ./terms {
-  bars_whole_branches, includes_ancestors, is_above, is_in_branch, is_past, is_under_bar,
-  limited_reason,
+  allowed_at, hits_in, includes_ancestors, is_above, is_hit, is_in_branch, is_past, is_picked,
+  is_raised, is_run_start, is_under_bar, limited_reason, opened_reason, run_end,
 }
 
 pub type Verdict = reasons.Verdict
@@ -120,6 +120,24 @@ pub fn Tree.filter<Node: Copy, E>(
     }
   }
 
+  // So the claims of `open` and `show_more` apply to it.
+  claim if succeeds { is_result(result, self) }
+  claim if succeeds {
+    result.selection is some(own)
+      and own.verdicts.value == @verdicts(test)
+      and own.context == context
+      and own.limit == limit
+  }
+
+  // No match is lost, whatever the limit.
+  claim if succeeds {
+    result.total_matches() == hits_in(@verdicts(test), 0, @rows.size)
+  }
+
+  claim if succeeds {
+    result.rows.sum(row => matches_in(row.node)) == result.total_matches()
+  }
+
   @cut(Selection.new(@depths(), @verdicts(test), context, limit))
 }
 
@@ -134,7 +152,39 @@ pub fn Tree.open<Node: Copy>(
   position: Int,
   siblings: Siblings = :all,
 ) -> Tree<Entry<Node>> fails NoPlaceholder | OtherTree {
-  @cut(@selection_of(found).open(position, siblings))
+  claim terminates
+
+  // It's refused exactly if no placeholder starts there.
+  claim if is_result(found, self) {
+    succeeds == any row in found.rows { row.node is :hidden(run) and run.position == position }
+  }
+
+  claim if is_result(found, self) and fails {
+    fails NoPlaceholder(refused) and refused.position == position
+  }
+
+  claim if succeeds { is_result(result, self) and is_later(result, found) }
+  claim if succeeds { result.selection?.limit == found.selection?.limit }
+
+  // The siblings that were asked for are shown, and every other node is as it was.
+  claim if succeeds and is_result(found, self) {
+    found.selection is some(was) and result.selection is some(now) and every row in found.rows {
+      if row.node is :hidden(run) and run.position == position {
+        end = position + run.nodes
+        every at, mark in now.why {
+          is_opened = is_picked(was.depths.value, was.verdicts.value, position, end, siblings, at)
+          mark == if is_opened { opened_reason(was.verdicts.value, at) } else { was.why[at] }
+        }
+      }
+    }
+  }
+
+  earlier = @selection_of(found)
+  prove if is_result(found, self) { has_runs_of(found.rows, earlier, position) } by {
+    placeholders_are_runs(found, self, earlier, position)
+  }
+
+  @cut(earlier.open(position, siblings))
 }
 
 // Returns a new result, whose limit is just high enough to take in the first `count` matches that
@@ -142,6 +192,23 @@ pub fn Tree.open<Node: Copy>(
 // to come from a search of this tree.
 pub fn Tree.show_more<Node: Copy>(self, found: Tree<Entry<Node>>, count: Size) -> Tree<Entry<Node>>
     fails OtherTree {
+  claim terminates
+  claim if is_result(found, self) { succeeds }
+  claim if succeeds { is_result(result, self) and is_later(result, found) }
+
+  // The limit rises just far enough. A node has the reason that a search with that limit gives it,
+  // or else is as it was.
+  claim if succeeds {
+    found.selection is some(was)
+      and result.selection is some(now)
+      and is_raised(now.limit, was.limit, was.verdicts.value, was.why, count)
+      and every at, mark in now.why {
+        mark
+          == (limited_reason(@depths(), was.verdicts.value, was.context, now.limit, at)
+            else was.why[at])
+      }
+  }
+
   @cut(@selection_of(found).show_more(count))
 }
 
@@ -228,28 +295,27 @@ fn Tree.verdicts<Node, E>(self, test: fn(Node) -> Verdict fails E) -> List<Verdi
 
 // Keeps the nodes that have a reason, and counts the others into placeholders.
 fn Tree.cut<Node: Copy>(self, take selection: Selection) -> Tree<Entry<Node>> {
-  spec why = (old selection).why
-
   require selection.why.size == @rows.size
-  proved require includes_ancestors(@depths(), why)
-  claim result.rows.sum(row => span(row.node)) == @rows.size
-  claim covers(result.rows, @rows.size) and has_longest_runs(result.rows)
-  claim every row in result.rows { is_faithful(row, @rows, @depths()) }
-  claim every row in result.rows {
-    if row.node is :kept(kept) { why[kept.position] == kept.reason }
-  }
-
-  claim every at in 0..@rows.size { shows(result.rows, at) == (why[at] is not none) }
+  proved require selection.depths.value == @depths()
+  claim is_result(result, self) and result.selection == old selection
 
   var rows = List<Row<Entry<Node>>>(), position: Size = 0
   while position < @rows.size {
     // The rows so far stand for exactly the nodes that have been passed.
     invariant covers(rows, position) and rows.sum(row => span(row.node)) == position
+    invariant rows.sum(row => matches_in(row.node))
+      == hits_in(selection.verdicts.value, 0, position)
+    invariant every row in rows {
+      is_faithful(row, @rows, selection.depths.value) and is_selected(row, selection)
+    }
+
+    invariant every at in 0..position { shows(rows, at) == (selection.why[at] is not none) }
+    invariant has_longest_runs(rows)
 
     // A run that has just ended couldn't have gone on.
     invariant if position < @rows.size and rows.last() is some(last) and last.node is :hidden(_) {
       @rows[position].depth < last.depth
-        or (@rows[position].depth == last.depth and why[position] is not none)
+        or (@rows[position].depth == last.depth and selection.why[position] is not none)
     }
 
     row = @rows[position]
@@ -259,6 +325,7 @@ fn Tree.cut<Node: Copy>(self, take selection: Selection) -> Tree<Entry<Node>> {
       :hidden(@hidden_run(selection.verdicts.value, selection.why, position))
     }
 
+    proof hits_split(selection.verdicts.value, position, position + span(entry))
     position += entry.count()
     rows.push(Row { depth: row.depth, node: entry })
   }
@@ -278,6 +345,8 @@ fn Tree.hidden_run(self, verdicts: [Verdict], why: [Reason?], position: Size) ->
 
   spec stop = position + result.nodes
   claim result.position == position and is_run(result, @depths())
+  claim result.matches == hits_in(verdicts, position, stop)
+  claim result.openable == allowed_at(@depths(), verdicts, @rows[position].depth, position, stop)
   claim every at in position..stop { why[at] is none }
   claim stop == @rows.size or @rows[stop].depth < @rows[position].depth or why[stop] is not none
 
@@ -285,7 +354,11 @@ fn Tree.hidden_run(self, verdicts: [Verdict], why: [Reason?], position: Size) ->
   depth = @rows[position].depth
   var siblings: Size = 0, matches: Size = 0, openable: Size = 0, end = position
   while end < @rows.size and why[end] is none and @rows[end].depth >= depth {
-    invariant position <= latest < end <= @rows.size and @rows[latest].depth == depth
+    invariant position <= latest <= end <= @rows.size and @rows[latest].depth == depth
+    invariant latest < end or end == position
+    invariant siblings == @depths()[position..end].count_of(depth)
+    invariant matches == hits_in(verdicts, position, end)
+    invariant openable == allowed_at(@depths(), verdicts, depth, position, end)
 
     spec latest = if @rows[end].depth == depth { end } else { latest }
     if is_match(verdicts[end]) { matches += 1 }

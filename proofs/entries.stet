@@ -1,0 +1,124 @@
+// The terms and lemmas that only the proofs in tree_filter.stet need.
+
+part of tree_filter
+
+proof fn hits_split(verdicts: [Verdict], middle: Int, end: Int) {
+  require 0 <= middle <= end
+  decreases end - middle
+  claim hits_in(verdicts, 0, end) == hits_in(verdicts, 0, middle) + hits_in(verdicts, middle, end)
+
+  if middle < end { hits_split(verdicts, middle, end - 1) }
+}
+
+// Whether the rows and the selection agree that a run starts at this position, and on where it
+// ends.
+spec fn has_runs_of<Node>(rows: [Row<Entry<Node>>], selected: Selection, position: Int) -> Bool {
+  depths = selected.depths.value
+  is_run_start(depths, selected.why, position)
+      == (any row in rows { row.node is :hidden(run) and run.position == position })
+    and every row in rows {
+      if row.node is :hidden(run) and run.position == position {
+        position < depths.size
+          and position + run.nodes == run_end(depths, selected.why, depths[position], position)
+      }
+    }
+}
+
+// Which of the first `count` rows stands for this position.
+spec fn row_of<Node>(rows: [Row<Entry<Node>>], position: Int, count: Int) -> Int {
+  require 0 < count <= rows.size, start(rows[0].node) <= position
+  decreases count
+  claim 0 <= result < count and start(rows[result].node) <= position
+  claim result + 1 == count or position < start(rows[result + 1].node)
+
+  if start(rows[count - 1].node) <= position {
+    count - 1
+  } else {
+    row_of(rows, position, count - 1)
+  }
+}
+
+// The last position before `end` whose node is no deeper than this, or -1.
+spec fn last_within(depths: [Size], depth: Int, end: Int) -> Int {
+  require 0 <= end <= depths.size
+  decreases end
+  claim -1 <= result < end and (result == -1 or depths[result] <= depth)
+  claim every at in result + 1..end { depths[at] > depth }
+
+  if end == 0 or depths[end - 1] <= depth { end - 1 } else { last_within(depths, depth, end - 1) }
+}
+
+proof fn placeholder_is_run<Node>(
+  found: Tree<Entry<Node>>,
+  tree: Tree<Node>,
+  selected: Selection,
+  index: Int,
+) {
+  require is_result(found, tree),
+    found.selection == selected,
+    0 <= index < found.rows.size,
+    found.rows[index].node is :hidden(_)
+
+  spec why = selected.why
+  spec depths = selected.depths.value
+  spec first = start(found.rows[index].node)
+  spec end = first + span(found.rows[index].node)
+  claim is_run_start(depths, why, first) and end == run_end(depths, why, depths[first], first)
+
+  if index + 1 < found.rows.size {
+    prove start(found.rows[index + 1].node) == end
+    prove depths[end] < depths[first] or why[end] is not none
+  }
+
+  if index > 0 {
+    before = found.rows[index - 1]
+    prove start(before.node) + span(before.node) == first
+    previous = last_within(depths, depths[first], first)
+    if previous >= 0 {
+      if before.node is :hidden(_) {
+        // That run is deeper, so it's below `previous`, by way of its parent, which is shown.
+        placeholder_is_run(found, tree, selected, index - 1)
+        prove previous < start(before.node)
+        parent = last_within(depths, before.depth, start(before.node))
+        prove why[parent] is not none
+        prove previous == parent or is_above(depths, previous, parent)
+      } else {
+        prove previous == first - 1 or is_above(depths, previous, first - 1)
+      }
+
+      prove why[previous] is not none
+    }
+  }
+}
+
+proof fn placeholders_are_runs<Node>(
+  found: Tree<Entry<Node>>,
+  tree: Tree<Node>,
+  selected: Selection,
+  position: Int,
+) {
+  require is_result(found, tree), found.selection == selected
+  claim has_runs_of(found.rows, selected, position)
+
+  why = selected.why
+  depths = selected.depths.value
+  prove every index, row in found.rows {
+    if row.node is :hidden(run) and run.position == position {
+      is_run_start(depths, why, position)
+        and position + run.nodes == run_end(depths, why, depths[position], position)
+    }
+  } by {
+    placeholder_is_run(found, tree, selected, index)
+  }
+
+  if is_run_start(depths, why, position) {
+    row = found.rows[row_of(found.rows, position, found.rows.size)]
+    prove start(row.node) <= position < start(row.node) + span(row.node)
+    prove row.node is :hidden(_)
+
+    // Any later node of the run would have a parent or a previous sibling in it.
+    previous = last_within(depths, depths[position], position)
+    if start(row.node) < position { prove start(row.node) <= previous and why[previous] is none }
+    prove start(row.node) == position
+  }
+}
