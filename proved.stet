@@ -3,10 +3,12 @@
 
 part proofs/proved, proofs/search
 
-import ./terms { is_above }
+import ./selection { Selection }
+import ./terms { is_above, is_hit, is_in_branch }
 import ./tree_filter {
-  Context, Entry, Placeholder, Row, Tree, Verdict, children_in, covers, family, family_skips,
-  has_longest_runs, is_faithful, roots_in, shows, span, start,
+  Context, Entry, Placeholder, Row, Siblings, Tree, Verdict, children_in, covers, family,
+  family_skips, has_longest_runs, is_faithful, is_later, is_result, matches_in, roots_in, shows,
+  span, start,
 }
 
 pub data Topic { id: Int, subtopics: List<Topic> }
@@ -95,6 +97,80 @@ spec fn has_match(topics: [Topic], test: fn(Topic) -> Verdict) -> Bool {
   }
 }
 
+pub type Click = open(Int, Siblings) | more(Size)
+
+// Takes one step. A click that's refused leaves the reader with the result that they had.
+fn clicked(tree: Tree<Int>, found: Tree<Entry<Int>>, click: Click) -> Tree<Entry<Int>> {
+  proved require is_result(found, tree)
+  claim is_result(result, tree) and is_later(result, found)
+
+  // No step hides a node that was shown.
+  claim every at in 0..tree.rows.size {
+    if shows(found.rows, at) { shows(result.rows, at) }
+  }
+
+  match click {
+    :open(position, siblings) => tree.open(found, position, siblings) catch _ { found }
+    :more(count) => tree.show_more(found, count) catch _ { found }
+  }
+}
+
+// Any search, and then any series of steps.
+pub fn browse(
+  tree: Tree<Int>,
+  test: fn(Int) -> Verdict,
+  context: Context,
+  limit: Size?,
+  clicks: [Click],
+) -> Tree<Entry<Int>> {
+  spec depths = tree.rows.map(row => row.depth)
+
+  claim never panics
+
+  // No match is lost, and the total is that of a plain search.
+  claim result.rows.sum(row => matches_in(row.node)) == result.total_matches()
+  claim if tree.filter(test) returns plain { result.total_matches() == plain.total_matches() }
+
+  // A node that's shown is marked as matched exactly if the test keeps it.
+  claim every row in result.rows {
+    if row.node is :kept(kept) {
+      (kept.reason == :matched) == (test(kept.node) is :keep | :keep_branch)
+    }
+  }
+
+  // Nothing in a barred branch appears, and every node that's shown has its ancestors.
+  claim every at in 0..tree.rows.size {
+    every top in 0..at + 1 {
+      if shows(result.rows, at) and is_in_branch(depths, top, at) {
+        test(tree.rows[top].node) != :bar and shows(result.rows, top)
+      }
+    }
+  }
+
+  // The entries are the original nodes and whole runs of them, in order, and their counts add up.
+  claim covers(result.rows, tree.rows.size) and has_longest_runs(result.rows)
+  claim every row in result.rows { is_faithful(row, tree.rows, depths) }
+  claim result.rows.sum(row => span(row.node)) == tree.rows.size
+
+  var found = tree.filter(test, context, limit)
+  spec first = found
+  for click in clicks {
+    invariant is_result(found, tree) and is_later(found, first)
+
+    found = clicked(tree, found, click)
+  }
+
+  prove first.selection is some(own) and obeys_test(own, tree.rows, depths, test)
+  prove found.selection is some(own) and obeys_test(own, tree.rows, depths, test)
+  prove found.selection is some(own) and every at, mark in own.why {
+    if mark is some(reason) {
+      own.verdicts[at] != :bar and (reason == :matched) == is_hit(own.verdicts.value, at)
+    }
+  }
+
+  found
+}
+
 pub data Problem { code: Int }
 
 // A generic function is only proved for what this package passes it. These calls pass on any
@@ -118,10 +194,32 @@ pub fn any_links(roots: [Int], children: fn(Int) -> List<Int> fails Problem) -> 
   Tree.from_links(roots, children).size()
 }
 
-pub fn any_test(tree: Tree<Int>, test: fn(Int) -> Verdict fails Problem, context: Context) -> Size {
+pub fn any_test(
+  tree: Tree<Int>,
+  test: fn(Int) -> Verdict fails Problem,
+  context: Context,
+  limit: Size?,
+) -> Size {
   claim never panics
 
-  tree.filter(test, context).size()
+  tree.filter(test, context, limit).size()
+}
+
+pub fn any_open(
+  tree: Tree<Int>,
+  found: Tree<Entry<Int>>,
+  position: Int,
+  siblings: Siblings,
+) -> Size {
+  claim never panics
+
+  tree.open(found, position, siblings).size()
+}
+
+pub fn any_more(tree: Tree<Int>, found: Tree<Entry<Int>>, count: Size) -> Size {
+  claim never panics
+
+  tree.show_more(found, count).size()
 }
 
 pub fn any_build(tree: Tree<Int>, build: fn(Int, take List<Int>) -> Int) -> List<Int> {

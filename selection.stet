@@ -19,8 +19,7 @@ pub type Selection {
   pub readonly context: Context,
   pub readonly limit: Size?,
   pub readonly why: List<Reason?>,  // It's none for a node that's hidden.
-}
-  claim @depths.size == @why.size and @verdicts.size == @why.size
+} where depths.size == why.size and verdicts.size == why.size
   claim @total == hits_in(@verdicts.value, 0, @why.size)
   claim bars_whole_branches(@depths.value, @verdicts.value)
   claim includes_ancestors(@depths.value, @why)
@@ -38,6 +37,10 @@ pub fn Selection.new(
 ) -> Selection {
   require depths.size == verdicts.size
   proved require bars_whole_branches(depths, verdicts)
+
+  // This is kept short, since a user's `stet add` doesn't get it from the longer claims.
+  claim result.why.size == (old depths).size
+
   claim result.depths.value == old depths and result.verdicts.value == old verdicts
   claim result.context == context and result.limit == limit
   claim every at, mark in result.why {
@@ -196,7 +199,8 @@ fn Selection.raised_limit(self, count: Size) -> Size? {
 fn select(depths: [Size], verdicts: [Verdict], context: Context, limit: Size?) -> List<Reason?> {
   require depths.size == verdicts.size
   proved require bars_whole_branches(depths, verdicts)
-  claim result.size == depths.size and includes_ancestors(depths, result)
+  claim result.size == depths.size
+  claim includes_ancestors(depths, result)
   claim every at, mark in result { mark == limited_reason(depths, verdicts, context, limit, at) }
 
   var why = reasons.reasons(depths, within_limit(verdicts, limit), context)
@@ -210,6 +214,7 @@ fn select(depths: [Size], verdicts: [Verdict], context: Context, limit: Size?) -
 
 // Turns the matches that are past the limit into skipped nodes.
 fn within_limit(verdicts: [Verdict], limit: Size?) -> List<Verdict> {
+  claim result.size == verdicts.size
   claim result == up_to(verdicts, limit)
 
   var limited = copy verdicts, earlier: Size = 0

@@ -337,7 +337,8 @@ fn Tree.cut<Node: Copy>(self, take selection: Selection) -> Tree<Entry<Node>> {
 // descendant of its parent.
 fn Tree.hidden_run(self, verdicts: [Verdict], why: [Reason?], position: Size) -> Placeholder {
   require position < why.size, why.size == @rows.size, verdicts.size == @rows.size
-  proved require includes_ancestors(@depths(), why) and why[position] is none
+  require why[position] is none
+  proved require includes_ancestors(@depths(), why)
 
   // So `cut` always moves on, and stays in range. This is kept short, since a user's `stet add` and
   // `stet release` don't get that from the longer claims.

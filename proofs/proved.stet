@@ -25,3 +25,17 @@ proof fn copies_are_equal(built: [Row<Topic>], rows: [Row<read Topic>], from: In
     copies_are_equal(built, rows, from + 1, depth + 1)
   }
 }
+
+// Whether the selection is for this tree, and each node that it doesn't bar has the test's verdict.
+spec fn obeys_test(
+  selected: Selection,
+  rows: [Row<Int>],
+  depths: [Size],
+  test: fn(Int) -> Verdict,
+) -> Bool {
+  selected.depths.value == depths
+    and selected.verdicts.size == rows.size
+    and every at, row in rows {
+      selected.verdicts[at] == :bar or selected.verdicts[at] == test(row.node)
+    }
+}
