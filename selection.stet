@@ -5,9 +5,9 @@ part proofs/selection
 
 import ./reasons { Context, Reason, Verdict, is_match }
 import ./terms {
-  allowed_at, bars_whole_branches, hidden_hits, hits_in, includes_ancestors, is_above, is_hit,
-  is_past, is_picked, is_raised, is_run_start, is_true_mark, limited_reason, opened_reason, run_end,
-  true_reason, up_to, are_near,
+  allowed_at, are_near, bars_whole_branches, hidden_hits, hits_in, includes_ancestors, is_above,
+  is_hit, is_past, is_picked, is_raised, is_run_start, is_true_mark, limited_reason, opened_reason,
+  run_end, up_to,
 }
 
 // Each list has an item for every node of the original tree. The results that come from one search
@@ -38,7 +38,8 @@ pub fn Selection.new(
   require depths.size == verdicts.size
   proved require bars_whole_branches(depths, verdicts)
 
-  // This is kept short, since a user's `stet add` doesn't get it from the longer claims.
+  // Each function here claims its result's size separately, since a user's `stet add` and
+  // `stet release` don't get that from the longer claims.
   claim result.why.size == (old depths).size
 
   claim result.depths.value == old depths and result.verdicts.value == old verdicts
@@ -64,6 +65,7 @@ NoPlaceholder is Shown {
 }
 
 pub fn Selection.open(self, position: Int, siblings: Siblings) -> Selection fails NoPlaceholder {
+  claim if succeeds { result.why.size == @why.size }
   claim succeeds == is_run_start(@depths.value, @why, position)
   claim if fails NoPlaceholder(refused) { refused.position == position }
   claim if succeeds { @is_same_search(result) and result.limit == @limit }
@@ -149,6 +151,7 @@ fn Selection.openable_from(self, position: Size) -> List<Size> {
 }
 
 pub fn Selection.show_more(self, count: Size) -> Selection {
+  claim result.why.size == @why.size
   claim @is_same_search(result) and is_raised(result.limit, @limit, @verdicts.value, @why, count)
   claim every at, mark in result.why {
     mark

@@ -221,6 +221,7 @@ OtherTree is Shown {
 
 fn Tree.selection_of(self, found: Tree<Entry<Node>>) -> read Selection fails OtherTree {
   from found
+  claim if succeeds { result.why.size == @rows.size }
 
   some(earlier) = found.selection else fail OtherTree {}
   if earlier.depths.value != @depths() { fail OtherTree {} }
