@@ -2,7 +2,8 @@
 
 Cuts any tree down to its matches and the paths that lead to them, so that each hit in a catalog or
 an outline is seen in its place. It can add a match's neighbors, marks why each node is there, and
-replaces each run of hidden siblings with a counted placeholder.
+replaces each run of hidden siblings with a counted placeholder. It can also show just the first
+matches, and let the reader [open the rest](#limits-opening-and-showing-more).
 
 Add it to a Stet project with `stet add PATH_TO_THIS_FOLDER local/tree_filter`.
 
@@ -55,7 +56,10 @@ Make one once, and filter it as often as you like.
 | `Tree.from_nested(roots, children)` | Nodes that hold their children in a list. It borrows them. |
 | `Tree.from_links(roots, children)` | Ids into a table or an arena. It fails with `Cycle` if an id is its own ancestor. An id with several parents appears under each. |
 | `Tree.from_rows(rows)` | An outline, or any other tree that you walk yourself, pushing a `Row { depth, node }` for each node. It fails with `NoParent` if a row skips a level. |
-| `tree.filter(test, context)` | Returns a smaller tree, whose nodes are entries. The context is optional. |
+| `tree.filter(test, context, limit)` | Returns a smaller tree, whose nodes are entries. The context and the limit are optional. |
+| `tree.open(found, position, siblings)` | Returns a result in which a placeholder of `found` is opened. |
+| `tree.show_more(found, count)` | Returns a result with that many more matches than `found` shows. |
+| `found.total_matches()` | How many matches the search found, shown or not. |
 | `tree.to_nested(build)` | Rebuilds a tree in a nested type of yours, from each node and its finished children. Give the result a type, such as `List<Branch>`. |
 | `tree.size()` | The number of rows. |
 
@@ -74,30 +78,123 @@ A `Context { before, after, below }` adds that many siblings before and after ea
 many levels below it. Each is 0 by default, and `tree.size()` is enough for all of them. A barred
 sibling is passed over, and the next one takes its place.
 
-Each entry is `:kept(Kept { node, reason, position })` or
-`:hidden(Placeholder { siblings, nodes, position })`. `siblings` is the length of the hidden run, and
-`nodes` counts their descendants too. `position` is an index into the original tree's rows.
-`entry.count()` is how many original nodes an entry stands for. A node has the first reason that applies:
+Each entry is `:kept(Kept { node, reason, position })` or `:hidden(run)`, where `run` is a
+`Placeholder`. `entry.count()` is how many original nodes an entry stands for, and a `position` is an
+index into the original tree's rows.
+
+| A placeholder's field | Meaning |
+|-|-|
+| `siblings` | The length of the hidden run. |
+| `nodes` | Those siblings and all of their descendants. |
+| `matches` | How many of those nodes are matches. Nothing in a barred branch is one. |
+| `openable` | How many of the siblings can be opened, which is those that aren't barred. |
+| `position` | Where the first of them is. |
+
+A node has the first reason that applies:
 
 | Reason | Meaning |
 |-|-|
 | `:matched` | The test kept it. |
-| `:ancestor` | There's a match below it. |
+| `:ancestor` | There's a match below it, within the limit. |
 | `:in_branch` | It's in a branch that was kept whole. |
 | `:descendant` | It's context below a match. |
 | `:sibling` | It's context beside a match. |
+| `:opened` | A placeholder that hid it was opened. |
 
 **To narrow a search, filter the original tree again.** If you filter a result, each of its
 placeholders counts as one node, and the new counts and positions are of that result's rows.
 
-**If what you bar is secret,** mind three things. Placeholders and positions count barred nodes.
+**If what you bar is secret,** mind three things. Placeholders and positions count barred nodes,
+and `openable` tells how many siblings are barred.
 `kept.node` is your own node, which still holds all of its children, so show its fields and not the
 whole value. And an id with several parents is only hidden under those that are barred, so to hide it
 everywhere, bar the id itself.
 
+## Limits, opening and showing more
+```stet
+import local/tree_filter { Entry, Tree }
+
+data Item { name: Text, items: List<Item> = [] }
+
+fn shelf(name: Str, products: [Str]) -> Item {
+  Item { name, items: products.map(product => Item { name: product }) }
+}
+
+fn print(title: Str, found: Tree<Entry<read Item>>) {
+  Console.print("{title}, of {found.total_matches()} matches:")
+  for row in found.rows {
+    label = match row.node {
+      :kept(kept) => "{kept.node.name} ({kept.reason})"
+      :hidden(run) => "... {run.nodes} hidden at {run.position}, {run.matches} matching"
+    }
+
+    Console.print("  ".repeat(row.depth + 1) + label)
+  }
+}
+
+fn main() {
+  catalog: List<Item> = [
+    shelf("Drinks", ["Green tea", "Water", "Black tea"]),
+    shelf("Kitchen", ["Pans", "Glass teapot"]),
+  ]
+
+  tree = Tree.from_nested(catalog, item => item.items)
+  first = tree.filter(item => if item.name.contains("tea") { :keep } else { :skip }, limit: 1)
+  print("The first", first)
+
+  // The reader clicks on the placeholder at position 4, and then asks for one more match.
+  opened = tree.open(first, 4)
+  print("Opened", opened)
+  print("One more", tree.show_more(opened, 1))
+}
+```
+```text
+The first, of 3 matches:
+  Drinks (ancestor)
+    Green tea (matched)
+    ... 2 hidden at 2, 1 matching
+  ... 3 hidden at 4, 1 matching
+Opened, of 3 matches:
+  Drinks (ancestor)
+    Green tea (matched)
+    ... 2 hidden at 2, 1 matching
+  Kitchen (opened)
+    ... 2 hidden at 5, 1 matching
+One more, of 3 matches:
+  Drinks (ancestor)
+    Green tea (matched)
+    ... 1 hidden at 2, 0 matching
+    Black tea (matched)
+  Kitchen (opened)
+    ... 2 hidden at 5, 1 matching
+```
+
+**With a `limit`,** the first that many matches in reading order are shown with their ancestors, context
+and kept branches. A later match brings nothing with it. It's shown only where a skipped node would
+be, and is then marked as matched. The test is called just as it is with no limit.
+
+**`open`** takes a placeholder's `position`, and which of its siblings to show: `:all`, which is the
+default, `:first(n)` or `:last(n)`. Barred siblings stay hidden, and don't use up `n`. An opened node
+is marked as opened, or as matched if it's a match. Its children become a placeholder, which can be
+opened in turn. If no placeholder of that result starts at the position, it fails with `NoPlaceholder`.
+
+**`show_more`** raises the limit just far enough to take in the first `count` matches that are hidden
+now, or lifts it if fewer are hidden. The answer is that of a search with the new limit and the same
+context, with all that was opened still shown. A `count` of 0 changes nothing.
+
+Both can follow any search and each other, and neither calls the test. Each returns a new result, so
+to let a reader go back, keep the earlier one.
+
+**Call them on the tree that you searched.** A result remembers the test's answers by position, and
+doesn't hold the hidden nodes. A tree of another shape fails with `OtherTree`, as does a `found` that
+no search returned. But other nodes in the same shape can't be told apart, and would get the old nodes'
+marks and bars. So when your data changes, search again.
+
 ## Time and memory
 They grow in step with the number of rows, and no call recurses, so any depth is fine. In
-[bench/main.stet](bench/main.stet), filtering ten million nodes takes about a second or less.
+[bench/main.stet](bench/main.stet), filtering ten million nodes takes about a second or less, and
+so does each `open` or `show_more`. Besides its rows, a result holds a byte or two for each node of the
+original tree, and the results of one search share nine more.
 
 `stet add` reports two loops that may not terminate. They're the walks in `from_nested` and
 `from_links`, which go on for as long as your `children` gives them more nodes.
@@ -108,13 +205,24 @@ They grow in step with the number of rows, and no call recurses, so any depth is
   If the links come from outside, count the calls in `children`, and fail when there are too many.
 
 ## What's proved
-**Filtering.** For any `Tree`, context and test:
-- Every match outside a barred branch is shown, and every node that's shown has all of its ancestors.
+**Filtering.** For any `Tree`, context, test and limit:
+- Every match within the limit is shown, and every node that's shown has all of its ancestors.
 - Nodes keep their values, their depths and their order.
 - No node of a barred branch is shown.
 - The nodes shown plus the counts in the placeholders equal the size of the original tree.
-- Each placeholder stands for one whole run of hidden siblings, in its place, and both of its counts are right.
-- A node is shown exactly if one of the five reasons applies, and is marked with the first that does.
+- Each placeholder stands for one whole run of hidden siblings, in its place, and all four of its counts are right.
+- A node is shown exactly if one of the first five reasons applies, and is marked with the first that
+  does. For a match past the limit, that's whether one would apply to a skipped node.
+- The total is the number of matches outside barred branches, whatever the limit. It equals the nodes
+  marked as matched plus the matches counted in placeholders.
+
+**Opening and showing more.** For any result, with the tree that was searched:
+- `open` fails exactly if no placeholder starts at the position. Otherwise it shows just the siblings
+  that were asked for, and changes no other node's mark. `show_more` never fails.
+- `show_more` raises or lifts the limit as described above. Each node then has the reason that a search
+  with that limit gives it, or if that gives it none, stays as it was.
+- Neither hides a node that was shown, or changes the total.
+- After any series of them, all the rules of filtering still hold, except that opened nodes are shown too.
 
 **The ways in and out.**
 - `from_nested` and `from_links` give a tree with just your roots, and under each node just its own
@@ -127,11 +235,12 @@ They grow in step with the number of rows, and no call recurses, so any depth is
   was built for the roots.
 
 **From end to end.** [proved.stet](proved.stet) takes one nested type through `from_nested`, `filter`
-and `to_nested`, with any test and context. It proves the first five rules of filtering against the
-nested nodes themselves, and that without a filter they come back as they were.
+and `to_nested`, with any test and context, and no limit. It proves the first five rules of filtering
+against the nested nodes themselves, apart from `matches` and `openable`, and that without a filter they
+come back as they were.
 
 No call panics unless your function does, or memory runs out. `filter`, `from_rows` and `to_nested`
-always end if your function does.
+always end if your function does, and `open` and `show_more` always end.
 
 **Where the proofs stop.** They're checked with Int nodes and with that nested type, and the code is
 the same for other types. They cover a `test`, `children` or `build` that changes nothing and uses no
@@ -143,9 +252,12 @@ port. They say nothing about a call that never returns.
 - That a failure of `test`, or of `from_links`'s `children`, reaches you. The others aren't allowed to fail.
 - That nothing below a barred node, apart from the number of nodes, affects the result's marks,
   counts or positions.
+- That a tree of another shape is refused with `OtherTree`.
 - That trees 200,000 nodes deep or wide work.
-- That a new project can add the package, and release the example above.
+- That a new project can add the package, and release the examples above.
 
 On every tree of up to five nodes and on larger generated ones, `filter` is also compared with a
 plain recursive model, and the rules are checked from end to end by way of both `from_nested` and
 `from_links`.
+`open` and `show_more` are compared with the model too, for pairs of steps on every tree of up to four
+nodes, and for generated series of steps on larger ones.

@@ -1,5 +1,5 @@
 #!/bin/sh
-# Adds the package to a new project, and releases two programs there. A user's build proves the
+# Adds the package to a new project, and releases some programs there. A user's build proves the
 # package's guards again with less help from its claims, so it can fail where `stet prove` passes.
 set -eu
 
@@ -8,9 +8,10 @@ project=$(mktemp -d)
 trap 'rm -rf "$project"' EXIT
 cd "$project"
 
-# Prints the first block in README.md that's marked with this language.
+# Prints the Nth block in README.md that's marked with this language.
 readme_block() {
-  awk -v start='```'"$1" '$0 == start { on = 1; next } on && $0 == "```" { exit } on' \
+  awk -v start='```'"$1" -v nth="$2" \
+    '$0 == start && ++seen == nth { on = 1; next } on && $0 == "```" { exit } on' \
     "$package/README.md"
 }
 
@@ -20,10 +21,12 @@ stet add "$package" local/tree_filter >added.txt 2>&1 || { cat added.txt; exit 1
 # README.md accounts for these two.
 grep -F 'has 2 loops that may not terminate' added.txt || { cat added.txt; exit 1; }
 
-readme_block stet >src/main.stet
-readme_block text >expected.txt
-stet release
-out/main | diff expected.txt -
+for nth in 1 2; do
+  readme_block stet $nth >src/main.stet
+  readme_block text $nth >expected.txt
+  stet release
+  out/main | diff expected.txt -
+done
 
 # This one makes the other calls, with ids of Text and with closures that use a port.
 cat >src/main.stet <<'END'
@@ -50,5 +53,33 @@ fn main() {
 }
 END
 printf '%s\n' 'list a' 'list b' 'list c' 'test a' 'test b' 'test c' '2 under the root' >expected.txt
+stet release
+out/main | diff expected.txt -
+
+# A result can outlive its tree and be compared, and a million matches can be paged through.
+cat >src/main.stet <<'END'
+import local/tree_filter { Entry, NoPlaceholder, Row, Tree }
+
+fn numbered(size: Size) -> Tree<Text> {
+  Tree.from_rows(List.filled_by(size, id => Row { depth: min(id, 1), node: "{id}" }))
+}
+
+fn search(tree: Tree<Text>) -> Tree<Entry<Text>> {
+  tree.filter(id => if id == "0" { :skip } else { :keep }, limit: 20)
+}
+
+fn small_search() -> Tree<Entry<Text>> { search(numbered(3)) }
+
+fn main() {
+  Console.print("{small_search() == small_search()}")
+  tree = numbered(1_000_001)
+  found = tree.show_more(tree.open(search(tree), 21, :last(5)), 20)
+  Console.print("{found.size()} rows for {found.total_matches()} matches")
+  Console.print("{tree.open(found, 41, :first(1 << 56)).size()} rows")
+  _ = tree.open(found, 21) catch NoPlaceholder(refused) { Console.print("{refused}") }
+}
+END
+printf '%s\n' true '47 rows for 1000000 matches' '1000001 rows' \
+  'no placeholder starts at position 21' >expected.txt
 stet release
 out/main | diff expected.txt -
