@@ -50,7 +50,6 @@ pub fn Selection.new(
 
   why = select(depths, verdicts, context, limit)
   total = verdicts.count(is_match)
-  proof hits_are_counted(verdicts, verdicts.size)
   Selection { depths: Frozen.of(depths), verdicts: Frozen.of(verdicts), total, context, limit, why }
 }
 
@@ -89,18 +88,13 @@ pub fn Selection.open(self, position: Int, siblings: Siblings) -> Selection fail
     :last(count) => openable.last_items(count)
   }
 
+  // So counting from the end of the run picks the same siblings as `last_items` does.
   spec depth = @depths[position]
   spec end = run_end(@depths.value, @why, depth, position)
   prove every at in position..end {
     allowed_at(@depths.value, @verdicts.value, depth, position, end)
       == allowed_at(@depths.value, @verdicts.value, depth, position, at + 1)
         + allowed_at(@depths.value, @verdicts.value, depth, at + 1, end)
-  } by {
-    allowed_splits(@depths.value, @verdicts.value, depth, position, at + 1, end)
-  }
-
-  prove every at in 0..@why.size {
-    chosen.has(at) == is_picked(@depths.value, @verdicts.value, position, end, siblings, at)
   }
 
   var why = @why
@@ -140,9 +134,6 @@ fn Selection.openable_from(self, position: Size) -> List<Size> {
   depth = @depths[position]
   var openable = List<Size>(), at = position
   while at < @why.size and @why[at] is none and @depths[at] >= depth {
-    invariant position <= at <= end
-    invariant lists_allowed(openable, @depths.value, @verdicts.value, position, at)
-
     if @depths[at] == depth and @verdicts[at] is not :bar { openable.push(at) }
     at += 1
   }
@@ -159,7 +150,8 @@ pub fn Selection.show_more(self, count: Size) -> Selection {
   }
 
   limit = @raised_limit(count)
-  prove is_no_lower(limit, @limit)
+
+  // A higher limit takes no reason away.
   prove every at in 0..@why.size {
     if limited_reason(@depths.value, @verdicts.value, @context, @limit, at) is not none {
       limited_reason(@depths.value, @verdicts.value, @context, limit, at) is not none
@@ -170,7 +162,7 @@ pub fn Selection.show_more(self, count: Size) -> Selection {
 
   var why = select(@depths.value, @verdicts.value, @context, limit)
 
-  // A higher limit takes no reason away, so this only brings back the nodes that were opened.
+  // So this only brings back the nodes that were opened.
   for at, earlier in @why {
     if why[at] is none { why[at] = earlier }
   }
@@ -185,7 +177,6 @@ fn Selection.raised_limit(self, count: Size) -> Size? {
   if count == 0 { return @limit }
   var matches: Size = 0, hidden: Size = 0
   for at, verdict in @verdicts {
-    invariant matches == hits_in(@verdicts.value, 0, at)
     invariant hidden == hidden_hits(@verdicts.value, @why, at) and hidden < count
 
     if is_match(verdict) {

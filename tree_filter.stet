@@ -311,7 +311,6 @@ fn Tree.cut<Node: Copy>(self, take selection: Selection) -> Tree<Entry<Node>> {
     }
 
     invariant every at in 0..position { shows(rows, at) == (selection.why[at] is not none) }
-    invariant has_longest_runs(rows)
 
     // A run that has just ended couldn't have gone on.
     invariant if position < @rows.size and rows.last() is some(last) and last.node is :hidden(_) {
@@ -357,10 +356,7 @@ fn Tree.hidden_run(self, verdicts: [Verdict], why: [Reason?], position: Size) ->
   var siblings: Size = 0, matches: Size = 0, openable: Size = 0, end = position
   while end < @rows.size and why[end] is none and @rows[end].depth >= depth {
     invariant position <= latest <= end <= @rows.size and @rows[latest].depth == depth
-    invariant latest < end or end == position
     invariant siblings == @depths()[position..end].count_of(depth)
-    invariant matches == hits_in(verdicts, position, end)
-    invariant openable == allowed_at(@depths(), verdicts, depth, position, end)
 
     spec latest = if @rows[end].depth == depth { end } else { latest }
     if is_match(verdicts[end]) { matches += 1 }

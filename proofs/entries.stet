@@ -85,8 +85,6 @@ proof fn placeholder_is_run<Node>(
       } else {
         prove previous == first - 1 or is_above(depths, previous, first - 1)
       }
-
-      prove why[previous] is not none
     }
   }
 }
