@@ -44,3 +44,5 @@
   The limit then also takes in any earlier match that was opened, which gains its context.
 - A position at which no placeholder starts is refused, even if no sibling is asked for.
 - A tree that no search returned has a total of 0 matches, and can't be opened.
+- Two results are `==` only if they remember the same search. To compare what they show, compare `rows`.
+- A result can't be a `const`, since it shares memory with the results that follow it. Its `rows` can.
