@@ -1,19 +1,18 @@
 # Notes
 
 ## Open questions
-- **May the new counts be fields of `Placeholder`?** They are, since each placeholder has to give them.
-  A program that reads `run.nodes` is unaffected, but a pattern that lists every field of a placeholder
-  has to gain a `..`. The alternative is to ask the result for a placeholder's counts, as in
-  `found.matches_in(run)`, which code that only has a row or a nested branch couldn't do.
-- **May a step ask for the original tree again?** `open` and `show_more` do, and they refuse a tree of
-  another shape, but can't tell two trees of one shape apart. If a result held the nodes itself, every
-  search would have to copy them all, and if it borrowed them, it could no longer outlive the tree.
+- **Should a gap of one barred node stay a placeholder?** It does. The ticket on filling gaps makes no
+  exception for it, but showing it would break rule 3. So "1 hidden" can still appear, with nothing to open.
+- **Should a match that fills a gap be marked as matched?** It is. That ticket calls every such node a
+  filler, but a match past the limit would then be counted nowhere, against rule 9. So a search can show
+  more matches than its limit. The alternative is to leave that match in its placeholder.
 
 ## Rules that must always hold
 1. Every match within the limit is shown, and every node that's shown has all of its ancestors. A node
    in a barred branch is never a match.
 2. Nodes stay under the same parents, and siblings stay in their original order.
-3. Nothing in a barred branch appears, even as context, inside a branch that's kept whole, or by opening.
+3. Nothing in a barred branch appears, even as context, inside a branch that's kept whole, by opening,
+   or as a filler.
 4. The nodes shown plus the counts in the placeholders equal the size of the original tree.
 5. Each run of hidden siblings becomes exactly one placeholder, in the place where the run was.
 6. Each node's mark says truly why it's there, and no node is shown without a reason.
@@ -24,10 +23,13 @@
    total, which neither the limit nor any later step changes.
 10. Opening and showing more never hide a node that was shown, never call the test, and leave the
     earlier result as it was. All of these rules hold after any series of them.
+11. Gaps are only filled if the search asked for that. Otherwise the option changes no result's rows.
+12. A search has as many rows with `fill_gaps` as without, and differs only in rows that were
+    placeholders for one node.
 
 ## Other rules
 - A node that's shown as a sibling doesn't bring its children. They become a placeholder under it.
-- A tree with no match becomes one placeholder, and an empty tree stays empty.
+- A tree with no match becomes one placeholder, unless that's a gap to fill, and an empty tree stays empty.
 - A node that the test keeps inside a kept branch is a match like any other, with its own context.
 - Placeholders and positions count barred nodes, so a reader can learn that something is there, and
   how large it is.
@@ -41,7 +43,12 @@
 - A match past the limit is treated as a skipped node, but is marked as matched if it's shown.
 - An opened node brings nothing with it, even if it's a match. Barred siblings don't use up the N to open.
 - Showing N more counts only the matches that are hidden now, and lifts the limit if there are fewer.
-  The limit then also takes in any earlier match that was opened, which gains its context.
+  The limit then also takes in any earlier match that was opened or filled a gap, which gains its context.
+- With `fill_gaps`, a placeholder for one node that isn't barred gives way to that node, in the search and
+  after each later step. The node brings nothing with it, and takes an earlier reason if it gains one.
+- The counts are fields of a placeholder.
+- A step is given the original tree again. It refuses a tree of another shape, but can't tell two trees
+  of one shape apart.
 - A position at which no placeholder starts is refused, even if no sibling is asked for.
 - A tree that no search returned has a total of 0 matches, and can't be opened.
 - Two results are `==` only if they remember the same search. To compare what they show, compare `rows`.
