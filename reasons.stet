@@ -22,6 +22,7 @@ pub type Reason =
   | descendant  // It's context, at most `below` levels under a match.
   | sibling     // It's context, one of the nearest siblings before or after a match.
   | opened      // A placeholder that hid it was opened.
+  | filler      // It takes the place of a placeholder that would stand for it alone.
 
 // The neighbors to show with each match. A barred sibling doesn't use up one of their places.
 pub data Context {

@@ -18,6 +18,7 @@ pub type Selection {
   pub readonly total: Size,  // The number of matches.
   pub readonly context: Context,
   pub readonly limit: Size?,
+  pub readonly fill_gaps: Bool,
   pub readonly why: List<Reason?>,  // It's none for a node that's hidden.
 } where depths.size == why.size and verdicts.size == why.size
   claim @total == hits_in(@verdicts.value, 0, @why.size)
@@ -34,6 +35,7 @@ pub fn Selection.new(
   take verdicts: List<Verdict>,
   context: Context,
   limit: Size?,
+  fill_gaps: Bool,
 ) -> Selection {
   require depths.size == verdicts.size
   proved require bars_whole_branches(depths, verdicts)
@@ -43,14 +45,22 @@ pub fn Selection.new(
   claim result.why.size == (old depths).size
 
   claim result.depths.value == old depths and result.verdicts.value == old verdicts
-  claim result.context == context and result.limit == limit
+  claim result.context == context and result.limit == limit and result.fill_gaps == fill_gaps
   claim every at, mark in result.why {
     mark == limited_reason(old depths, old verdicts, context, limit, at)
   }
 
   why = select(depths, verdicts, context, limit)
   total = verdicts.count(is_match)
-  Selection { depths: Frozen.of(depths), verdicts: Frozen.of(verdicts), total, context, limit, why }
+  Selection {
+    depths: Frozen.of(depths),
+    verdicts: Frozen.of(verdicts),
+    total,
+    context,
+    limit,
+    fill_gaps,
+    why,
+  }
 }
 
 // Which of a placeholder's siblings to open. Barred ones are passed over, and don't count.
@@ -189,6 +199,32 @@ fn Selection.raised_limit(self, count: Size) -> Size? {
   none
 }
 
+// If the search asked for it, shows each hidden node that's a whole run by itself. A barred one
+// stays hidden, and a match is marked as one so that it's still counted.
+pub fn Selection.fill(edit self) {
+  claim @why.size == (old self).why.size
+
+  if not @fill_gaps { return }
+  var at: Size = 0
+  while at < @why.size {
+    end = end_of_run(@depths.value, @why, at)
+    if end == at + 1 and @verdicts[at] is not :bar {
+      @why[at] = if is_match(@verdicts[at]) { :matched } else { :filler }
+    }
+
+    at = max(end, at + 1)
+  }
+}
+
+// Where the run of hidden nodes from `start` on ends. It's empty if that node is shown.
+fn end_of_run(depths: [Size], why: [Reason?], start: Size) -> Size {
+  require start < why.size, depths.size == why.size
+
+  var end = start
+  while end < why.size and why[end] is none and depths[end] >= depths[start] { end += 1 }
+  end
+}
+
 // Returns each node's reason in a search with this limit.
 fn select(depths: [Size], verdicts: [Verdict], context: Context, limit: Size?) -> List<Reason?> {
   require depths.size == verdicts.size
@@ -225,10 +261,11 @@ fn within_limit(verdicts: [Verdict], limit: Size?) -> List<Verdict> {
   limited
 }
 
-// Whether they have the same tree, verdicts and context.
+// Whether they have the same tree, verdicts and options, apart from the limit.
 pub spec fn Selection.is_same_search(self, other: Selection) -> Bool {
   @depths.value == other.depths.value
     and @verdicts.value == other.verdicts.value
     and @context == other.context
+    and @fill_gaps == other.fill_gaps
     and @total == other.total
 }

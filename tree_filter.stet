@@ -51,6 +51,9 @@ pub fn Entry.count(self) -> Size {
 // siblings. If there's a limit, only that many matches bring anything with them. A later one is
 // shown only where a skipped node would be.
 //
+// With `fill_gaps`, a placeholder for just one node gives way to that node, unless it's barred. The
+// same goes for every result that follows from this one.
+//
 // The test is called once for each node, in reading order, but never below a node that it barred.
 // If it fails, so does this.
 pub fn Tree.filter<Node: Copy, E>(
@@ -58,6 +61,7 @@ pub fn Tree.filter<Node: Copy, E>(
   test: fn(Node) -> Verdict fails E,
   context: Context = Context {},
   limit: Size? = none,
+  fill_gaps: Bool = false,
 ) -> Tree<Entry<Node>> fails E {
   claim terminates
 
@@ -138,7 +142,7 @@ pub fn Tree.filter<Node: Copy, E>(
     result.rows.sum(row => matches_in(row.node)) == result.total_matches()
   }
 
-  @cut(Selection.new(@depths(), @verdicts(test), context, limit))
+  @cut(Selection.new(@depths(), @verdicts(test), context, limit, fill_gaps))
 }
 
 // How many matches the search found, whether or not they're shown. It's 0 if this isn't a result.
@@ -294,12 +298,13 @@ fn Tree.verdicts<Node, E>(self, test: fn(Node) -> Verdict fails E) -> List<Verdi
   verdicts
 }
 
-// Keeps the nodes that have a reason, and counts the others into placeholders.
+// Fills any gaps, keeps the nodes that then have a reason, and counts the others into placeholders.
 fn Tree.cut<Node: Copy>(self, take selection: Selection) -> Tree<Entry<Node>> {
   require selection.why.size == @rows.size
   proved require selection.depths.value == @depths()
   claim is_result(result, self) and result.selection == old selection
 
+  selection.fill()
   var rows = List<Row<Entry<Node>>>(), position: Size = 0
   while position < @rows.size {
     // The rows so far stand for exactly the nodes that have been passed.

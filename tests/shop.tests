@@ -1,5 +1,6 @@
 // Limits, counts, opening and showing more, on one small catalog.
 import tree_filter { Context, Entry, NoPlaceholder, OtherTree, Row, Siblings, Tree, Verdict }
+import ./outlines
 
 // A dot is one level.
 const outline: List<Text> = [
@@ -8,12 +9,7 @@ const outline: List<Text> = [
   "Drafts", ".Tea cozy",
 ]
 
-fn shop() -> Tree<Text> {
-  Tree.from_rows(outline.map(line => Row<Text> {
-    depth: line.count("."),
-    node: line.trim_chars("."),
-  }))
-}
+fn shop() -> Tree<Text> { outlines.from_outline(outline) }
 
 fn verdict(name: Str) -> Verdict {
   if name is "Staff only" | "Drafts" { return :bar }
@@ -32,17 +28,9 @@ fn search(limit: Size? = none, context: Context = Context {}) -> Tree<Entry<Text
   found
 }
 
-// Writes a placeholder as [siblings nodes matches openable @position].
 fn written(found: Tree<Entry<Text>>) -> Text {
   expect found.total_matches() == 3
-  labels = found.rows.map(
-    row => ".".repeat(row.depth) + match row.node {
-      :kept(kept) => "{kept.node} {kept.reason}"
-      :hidden(run) => "[{run.siblings} {run.nodes} {run.matches} {run.openable} @{run.position}]"
-    }
-  )
-
-  labels.join("; ")
+  outlines.written(found)
 }
 
 const first_match = "Drinks ancestor; .[1 1 0 1 @1]; .Green tea matched; "
