@@ -5,14 +5,14 @@ import ./topics { Few, Step, Topic, size_of }
 // The ids that the test was given, and the result with an id in place of each topic.
 data Outcome { tested: List<Size>, rows: List<Row<Entry<Size>>> }
 
-fn outcome(roots: [Topic], context: Context) -> Outcome {
+fn outcome(roots: [Topic], context: Context, fill_gaps: Bool) -> Outcome {
   var tested = List<Size>()
   found = Tree
     .from_nested(roots, topic => topic.subtopics)
     .filter(topic => {
       tested.push(topic.id)
       topic.verdict
-    }, context)
+    }, context, fill_gaps: fill_gaps)
 
   rows = found.rows.map(row => Row { depth: row.depth, node: topics.by_id(row.node) })
   Outcome { tested, rows }
@@ -34,9 +34,11 @@ fn reachable(topic: Topic) -> List<Size> {
 }
 
 fn check_secrecy(roots: [Topic], context: Context) {
-  seen = outcome(roots, context)
-  expect seen.tested == roots.flat_map(reachable)
-  expect outcome(roots.map(with_other_secrets), context) == seen
+  for fill_gaps in [false, true] {
+    seen = outcome(roots, context, fill_gaps)
+    expect seen.tested == roots.flat_map(reachable)
+    expect outcome(roots.map(with_other_secrets), context, fill_gaps) == seen
+  }
 }
 
 test "what's in a barred branch changes nothing, in any tree of up to five nodes" {
@@ -66,13 +68,13 @@ test "an id with two parents is only barred under the one that's barred" {
 
 // Searches with a limit, shows one more, and then opens placeholders for as long as any can be
 // opened. It returns each result's rows, with an id in place of each topic.
-fn browsed(roots: [Topic], limit: Size) -> List<List<Row<Entry<Size>>>> {
+fn browsed(roots: [Topic], limit: Size, fill_gaps: Bool) -> List<List<Row<Entry<Size>>>> {
   tree = Tree.from_nested(roots, topic => topic.subtopics)
   var tested = List<Size>(), pages = List<List<Row<Entry<Size>>>>()
   first = tree.filter(topic => {
     tested.push(topic.id)
     topic.verdict
-  }, limit: limit)
+  }, limit: limit, fill_gaps: fill_gaps)
 
   var found = tree.show_more(first, 1)
   loop {
@@ -98,9 +100,10 @@ test "opening everything shows all but the barred branches, and tells nothing of
   limit: Few,
 ) {
   roots = topics.from_steps(steps)
-  pages = browsed(roots, limit)
+  fill_gaps = each(false, true)
+  pages = browsed(roots, limit, fill_gaps)
   shown =
     pages[pages.size - 1].filter_map(row => if row.node is :kept(kept) { kept.node } else { none })
   expect shown == roots.flat_map(allowed)
-  expect browsed(roots.map(with_other_secrets), limit) == pages
+  expect browsed(roots.map(with_other_secrets), limit, fill_gaps) == pages
 }

@@ -1,5 +1,5 @@
 // Trees that would overflow the stack of a recursive walk, or stall a quadratic one.
-import tree_filter { Context, Placeholder, Row, Tree }
+import tree_filter { Context, Kept, Placeholder, Reason, Row, Tree }
 
 const size = 200_000
 const everything = Context { before: size, after: size, below: size }
@@ -49,4 +49,22 @@ test "a very deep tree is opened at its far end" {
   found = tree.filter(id => if id >= size - 5 { :keep } else { :skip }, limit: 0)
   opened = tree.open(tree.show_more(found, 1), size - 4)
   expect opened.size() == size - 2 and opened.rows[size - 3].node.count() == 3
+}
+
+test "100,000 gaps under one root are filled" {
+  tree = Tree.from_rows(List.filled_by(size + 1, id => Row { depth: min(id, 1), node: id }))
+  found = tree.filter(id => if id % 2 == 1 { :keep } else { :skip }, fill_gaps: true)
+  expect found.size() == size + 1 and found.total_matches() == size / 2
+  for id, row in found.rows {
+    reason: Reason = if id == 0 { :ancestor } else if id % 2 == 1 { :matched } else { :filler }
+    expect row == Row { depth: min(id, 1), node: :kept(Kept { node: id, reason, position: id }) }
+  }
+}
+
+test "a very deep tree has a gap filled at every level" {
+  // The rows go down a chain, and then back up through a later sibling of each link.
+  down = List.filled_by(size, id => Row { depth: id, node: id })
+  tree = Tree.from_rows(down + down.reversed().map(row => Row { ..row, node: size }))
+  found = tree.filter(id => if id == size - 1 { :keep } else { :skip }, fill_gaps: true)
+  expect found.rows.count(row => row.node is :kept(kept) and kept.reason == :filler) == size
 }

@@ -60,7 +60,13 @@ fn rows_for(family: [Topic], depth: Size, why: [Reason?]) -> List<Row<Entry<Size
   rows
 }
 
-data Model { roots: List<Topic>, context: Context, limit: Size?, opened: List<Size> = [] }
+data Model {
+  roots: List<Topic>,
+  context: Context,
+  limit: Size?,
+  fill_gaps: Bool,
+  opened: List<Size> = [],
+}
 
 fn Model.hits(self) -> List<Size> { @roots.flat_map(hits_in) }
 
@@ -69,6 +75,14 @@ fn Model.reasons(self) -> List<Reason?> {
   first = hits.first_items(@limit else hits.size)
   var why = reasons_in(@roots.map(root => with_only(root, first)), [], @context)
   for id in @opened { why[id] = why[id] else :opened }
+  if @fill_gaps {
+    for row in rows_for(@roots, 0, why) {
+      if row.node is :hidden(run) and run.nodes == 1 and run.openable == 1 {
+        why[run.position] = :filler
+      }
+    }
+  }
+
   for id in hits {
     if why[id] is not none { why[id] = :matched }
   }
@@ -116,12 +130,14 @@ fn Model.tree(self) -> Tree<Size> {
 
 fn Model.search(self) -> Tree<Entry<Size>> {
   rows = topics.reading_order(@roots, 0)
-  @tree().filter(id => rows[id].node.verdict, @context, @limit)
+  @tree().filter(id => rows[id].node.verdict, @context, @limit, @fill_gaps)
 }
 
 fn agrees(roots: [Topic], context: Context, limit: Size? = none) -> Bool {
-  model = Model { roots, context, limit }
-  model.agrees(model.search())
+  [false, true].all(fill_gaps => {
+    model = Model { roots, context, limit, fill_gaps }
+    model.agrees(model.search())
+  })
 }
 
 test "every tree of up to five nodes agrees with the model" {
@@ -147,6 +163,23 @@ test "larger trees agree with the model under a limit" (
   limit: Few,
 ) {
   expect agrees(topics.from_steps(steps), Context { before, after, below }, limit)
+}
+
+test "filling gaps only changes rows that were placeholders for one node" (
+  steps: List<Step>,
+  before: Few,
+  after: Few,
+  below: Few,
+  limit: Few?,
+) {
+  context = Context { before, after, below }
+  model = Model { roots: topics.from_steps(steps), context, limit, fill_gaps: false }
+  plain = model.search()
+  filled = Model { ..model, fill_gaps: true }.search()
+  expect filled.size() == plain.size()
+  for at, row in plain.rows {
+    expect filled.rows[at] == row or (row.node is :hidden(run) and run.nodes == 1)
+  }
 }
 
 // Tries every step from this result, and goes on from each until `steps` have been taken.
@@ -177,8 +210,9 @@ fn check_steps(model: Model, tree: Tree<Size>, found: Tree<Entry<Size>>, steps: 
 test "any two steps agree with the model, in every tree of up to four nodes" {
   context = each(Context {}, Context { before: 1, after: 1, below: 1 })
   limit: Size = each(0, 1)
+  fill_gaps = each(false, true)
   topics.each_tree(4, roots => {
-    model = Model { roots, context, limit }
+    model = Model { roots, context, limit, fill_gaps }
     check_steps(model, model.tree(), model.search(), 2)
   })
 }
@@ -207,6 +241,7 @@ test "any series of clicks agrees with the model, and leaves the earlier results
     roots: topics.from_steps(steps),
     context: Context { before, after, below },
     limit,
+    fill_gaps: each(false, true),
   }
 
   tree = model.tree()
