@@ -47,6 +47,10 @@ fn main() {
       if found.rows.sum(row => row.node.count()) != size { panic("the counts don't add up") }
     }
 
+    _ = timed("filter, keeping 1 in 2 and filling gaps", () => {
+      tree.filter(item => verdict(item.id, 2), fill_gaps: true)
+    })
+
     first = timed("filter, with a limit of 20", () => {
       tree.filter(item => verdict(item.id, 1), context, 20)
     })
