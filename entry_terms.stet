@@ -62,6 +62,13 @@ internal spec fn has_longest_runs<Node>(rows: [Row<Entry<Node>>]) -> Bool {
   }
 }
 
+// A placeholder only stands for one node if that node is barred.
+internal spec fn has_no_gaps<Node>(rows: [Row<Entry<Node>>]) -> Bool {
+  every row in rows {
+    if row.node is :hidden(run) and run.nodes == 1 { run.openable == 0 }
+  }
+}
+
 // How many matches an entry stands for.
 internal spec fn matches_in<Node>(entry: Entry<Node>) -> Int {
   match entry {
@@ -95,6 +102,7 @@ internal spec fn is_result<Node>(found: Tree<Entry<Node>>, tree: Tree<Node>) -> 
     and (every at, row in tree.rows { depths[at] == row.depth })
     and covers(found.rows, tree.rows.size)
     and has_longest_runs(found.rows)
+    and selected.has_nothing_to_fill()
     and (every row in found.rows {
       is_faithful(row, tree.rows, depths) and is_selected(row, selected)
     })

@@ -7,8 +7,8 @@ import ./selection { Selection }
 import ./terms { is_above, is_hit, is_in_branch }
 import ./tree_filter {
   Context, Entry, Placeholder, Row, Siblings, Tree, Verdict, children_in, covers, family,
-  family_skips, has_longest_runs, is_faithful, is_later, is_result, matches_in, roots_in, shows,
-  span, start,
+  family_skips, gaps_are_filled, has_longest_runs, has_no_gaps, is_faithful, is_later, is_result,
+  matches_in, roots_in, shows, span, start,
 }
 
 pub data Topic { id: Int, subtopics: List<Topic> }
@@ -121,6 +121,7 @@ pub fn browse(
   test: fn(Int) -> Verdict,
   context: Context,
   limit: Size?,
+  fill_gaps: Bool,
   clicks: [Click],
 ) -> Tree<Entry<Int>> {
   spec depths = tree.rows.map(row => row.depth)
@@ -152,7 +153,13 @@ pub fn browse(
   claim every row in result.rows { is_faithful(row, tree.rows, depths) }
   claim result.rows.sum(row => span(row.node)) == tree.rows.size
 
-  var found = tree.filter(test, context, limit)
+  // With the option, no step leaves a gap. Without it, nothing is ever a filler.
+  claim if fill_gaps { has_no_gaps(result.rows) }
+  claim every row in result.rows {
+    if row.node is :kept(kept) and kept.reason == :filler { fill_gaps }
+  }
+
+  var found = tree.filter(test, context, limit, fill_gaps)
   spec first = found
   for click in clicks {
     invariant is_result(found, tree) and is_later(found, first)
@@ -164,10 +171,13 @@ pub fn browse(
   prove found.selection is some(own) and obeys_test(own, tree.rows, depths, test)
   prove found.selection is some(own) and every at, mark in own.why {
     if mark is some(reason) {
-      own.verdicts[at] != :bar and (reason == :matched) == is_hit(own.verdicts.value, at)
+      own.verdicts[at] != :bar
+        and (reason == :matched) == is_hit(own.verdicts.value, at)
+        and (fill_gaps or reason != :filler)
     }
   }
 
+  proof gaps_are_filled(found, tree)
   found
 }
 
@@ -199,10 +209,11 @@ pub fn any_test(
   test: fn(Int) -> Verdict fails Problem,
   context: Context,
   limit: Size?,
+  fill_gaps: Bool,
 ) -> Size {
   claim never panics
 
-  tree.filter(test, context, limit).size()
+  tree.filter(test, context, limit, fill_gaps).size()
 }
 
 pub fn any_open(

@@ -5,9 +5,9 @@ part proofs/selection
 
 import ./reasons { Context, Reason, Verdict, is_match }
 import ./terms {
-  allowed_at, are_near, bars_whole_branches, hidden_hits, hits_in, includes_ancestors, is_above,
-  is_hit, is_past, is_picked, is_raised, is_run_start, is_true_mark, limited_reason, opened_reason,
-  run_end, up_to,
+  allowed_at, are_near, bars_whole_branches, filled, gap_reason, hidden_hits, hits_in,
+  includes_ancestors, is_above, is_gap, is_hit, is_past, is_picked, is_raised, is_run_start,
+  is_true_mark, limited_reason, opened_reason, run_end, up_to,
 }
 
 // Each list has an item for every node of the original tree. The results that come from one search
@@ -25,7 +25,7 @@ pub type Selection {
   claim bars_whole_branches(@depths.value, @verdicts.value)
   claim includes_ancestors(@depths.value, @why)
   claim every at, mark in @why {
-    is_true_mark(mark, @depths.value, @verdicts.value, @context, @limit, at)
+    is_true_mark(mark, @depths.value, @verdicts.value, @context, @limit, @fill_gaps, at)
   }
 
 Selection is Equal
@@ -203,10 +203,24 @@ fn Selection.raised_limit(self, count: Size) -> Size? {
 // stays hidden, and a match is marked as one so that it's still counted.
 pub fn Selection.fill(edit self) {
   claim @why.size == (old self).why.size
+  claim @is_filled_from(old self)
+
+  // Filling one gap makes no other.
+  claim @has_nothing_to_fill()
 
   if not @fill_gaps { return }
+  spec before = @why
   var at: Size = 0
   while at < @why.size {
+    invariant at <= @why.size and @why.size == before.size
+    invariant every other, mark in @why {
+      is_filled = other < at and is_gap(@depths.value, @verdicts.value, before, other)
+      mark == if is_filled { gap_reason(@verdicts.value, other) } else { before[other] }
+    }
+
+    // It never stops inside a run.
+    invariant if at < before.size and before[at] is none { is_run_start(@depths.value, before, at) }
+
     end = end_of_run(@depths.value, @why, at)
     if end == at + 1 and @verdicts[at] is not :bar {
       @why[at] = if is_match(@verdicts[at]) { :matched } else { :filler }
@@ -219,6 +233,7 @@ pub fn Selection.fill(edit self) {
 // Where the run of hidden nodes from `start` on ends. It's empty if that node is shown.
 fn end_of_run(depths: [Size], why: [Reason?], start: Size) -> Size {
   require start < why.size, depths.size == why.size
+  claim result == run_end(depths, why, depths[start], start)
 
   var end = start
   while end < why.size and why[end] is none and depths[end] >= depths[start] { end += 1 }
@@ -268,4 +283,16 @@ pub spec fn Selection.is_same_search(self, other: Selection) -> Bool {
     and @context == other.context
     and @fill_gaps == other.fill_gaps
     and @total == other.total
+}
+
+// Whether this is the other one, with its gaps filled if the search asked for that.
+pub spec fn Selection.is_filled_from(self, other: Selection) -> Bool {
+  @is_same_search(other)
+    and @limit == other.limit
+    and @why == filled(other.depths.value, other.verdicts.value, other.why, other.fill_gaps)
+}
+
+pub spec fn Selection.has_nothing_to_fill(self) -> Bool {
+  not @fill_gaps
+    or every at in 0..@why.size { not is_gap(@depths.value, @verdicts.value, @why, at) }
 }

@@ -150,20 +150,27 @@ pub spec fn opened_reason(verdicts: [Verdict], at: Int) -> Reason {
   if is_hit(verdicts, at) { :matched } else { :opened }
 }
 
+pub spec fn gap_reason(verdicts: [Verdict], at: Int) -> Reason {
+  if is_hit(verdicts, at) { :matched } else { :filler }
+}
+
 // A node has the reason that a search with this limit gives it. If that gives it none, it's hidden,
-// or else it isn't barred and is marked as an opened node is.
+// or else it isn't barred and is marked as an opened node is, or as one that fills a gap.
 pub spec fn is_true_mark(
   mark: Reason?,
   depths: [Size],
   verdicts: [Verdict],
   context: Context,
   limit: Size?,
+  fill_gaps: Bool,
   at: Int,
 ) -> Bool {
   require 0 <= at < depths.size, depths.size == verdicts.size
 
   if limited_reason(depths, verdicts, context, limit, at) is some(reason) { return mark == reason }
-  mark is none or (verdicts[at] != :bar and mark == opened_reason(verdicts, at))
+  if mark is none { return true }
+  verdicts[at] != :bar
+    and (mark == opened_reason(verdicts, at) or (fill_gaps and mark == gap_reason(verdicts, at)))
 }
 
 // Whether this node is hidden, and its previous sibling is shown, or else its parent if it has one.
@@ -190,6 +197,49 @@ pub spec fn run_end(depths: [Size], why: [Reason?], depth: Int, start: Int) -> I
   } else {
     start
   }
+}
+
+// Whether this node is a whole run by itself, and isn't barred.
+pub spec fn is_gap(depths: [Size], verdicts: [Verdict], why: [Reason?], at: Int) -> Bool {
+  require depths.size == why.size, verdicts.size == why.size
+
+  is_run_start(depths, why, at)
+    and (at + 1 == why.size or why[at + 1] is not none or depths[at + 1] < depths[at])
+    and verdicts[at] != :bar
+}
+
+// The same marks, and with `fill_gaps`, one for each gap that they leave.
+pub spec fn filled(
+  depths: [Size],
+  verdicts: [Verdict],
+  why: [Reason?],
+  fill_gaps: Bool,
+) -> [Reason?] {
+  require depths.size == why.size, verdicts.size == why.size
+  claim result.size == why.size
+
+  range_list(0, why.size).map(at => {
+    if fill_gaps and is_gap(depths, verdicts, why, at) {
+      some(gap_reason(verdicts, at))
+    } else {
+      why[at]
+    }
+  })
+}
+
+// Each node's mark in a new search.
+pub spec fn search_marks(
+  depths: [Size],
+  verdicts: [Verdict],
+  context: Context,
+  limit: Size?,
+  fill_gaps: Bool,
+) -> [Reason?] {
+  require depths.size == verdicts.size
+  claim result.size == depths.size
+
+  why = range_list(0, depths.size).map(at => limited_reason(depths, verdicts, context, limit, at))
+  filled(depths, verdicts, why, fill_gaps)
 }
 
 // Whether this node is one of the siblings to open, in the run start..end.

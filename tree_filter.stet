@@ -10,8 +10,9 @@ part tree, tree_terms, entry_terms, proofs/tree, proofs/entries
 import ./reasons { is_match }
 import ./selection { Selection }
 import ./terms {
-  allowed_at, hits_in, includes_ancestors, is_above, is_hit, is_in_branch, is_past, is_picked,
-  is_raised, is_run_start, is_under_bar, limited_reason, opened_reason, run_end,
+  allowed_at, filled, hits_in, includes_ancestors, is_above, is_gap, is_hit, is_in_branch, is_past,
+  is_picked, is_raised, is_run_start, is_under_bar, limited_reason, opened_reason, run_end,
+  search_marks,
 }
 
 pub type Verdict = reasons.Verdict
@@ -112,14 +113,15 @@ pub fn Tree.filter<Node: Copy, E>(
   claim if succeeds {
     every at in 0..@rows.size {
       shows(result.rows, at)
-        == (limited_reason(@depths(), @verdicts(test), context, limit, at) is not none)
+        == (search_marks(@depths(), @verdicts(test), context, limit, fill_gaps)[at] is not none)
     }
   }
 
   claim if succeeds {
     every row in result.rows {
       if row.node is :kept(kept) {
-        limited_reason(@depths(), @verdicts(test), context, limit, kept.position) == kept.reason
+        search_marks(@depths(), @verdicts(test), context, limit, fill_gaps)[kept.position]
+          == kept.reason
       }
     }
   }
@@ -131,6 +133,7 @@ pub fn Tree.filter<Node: Copy, E>(
       and own.verdicts.value == @verdicts(test)
       and own.context == context
       and own.limit == limit
+      and own.fill_gaps == fill_gaps
   }
 
   // No match is lost, whatever the limit.
@@ -170,15 +173,17 @@ pub fn Tree.open<Node: Copy>(
   claim if succeeds { is_result(result, self) and is_later(result, found) }
   claim if succeeds { result.selection?.limit == found.selection?.limit }
 
-  // The siblings that were asked for are shown, and every other node is as it was.
+  // The siblings that were asked for are shown, any gaps are filled, and all else is as it was.
   claim if succeeds and is_result(found, self) {
     found.selection is some(was) and result.selection is some(now) and every row in found.rows {
       if row.node is :hidden(run) and run.position == position {
         end = position + run.nodes
-        every at, mark in now.why {
+        why = range_list(0, was.why.size).map(at => {
           is_opened = is_picked(was.depths.value, was.verdicts.value, position, end, siblings, at)
-          mark == if is_opened { opened_reason(was.verdicts.value, at) } else { was.why[at] }
-        }
+          if is_opened { some(opened_reason(was.verdicts.value, at)) } else { was.why[at] }
+        })
+
+        now.why == filled(was.depths.value, was.verdicts.value, why, was.fill_gaps)
       }
     }
   }
@@ -201,16 +206,19 @@ pub fn Tree.show_more<Node: Copy>(self, found: Tree<Entry<Node>>, count: Size) -
   claim if succeeds { is_result(result, self) and is_later(result, found) }
 
   // The limit rises just far enough. A node has the reason that a search with that limit gives it,
-  // or else is as it was.
+  // or else is as it was, and then any gaps are filled.
   claim if succeeds {
     found.selection is some(was)
       and result.selection is some(now)
       and is_raised(now.limit, was.limit, was.verdicts.value, was.why, count)
-      and every at, mark in now.why {
-        mark
-          == (limited_reason(@depths(), was.verdicts.value, was.context, now.limit, at)
-            else was.why[at])
-      }
+  }
+
+  claim if succeeds and found.selection is some(was) and result.selection is some(now) {
+    why = range_list(0, was.why.size).map(at => {
+      limited_reason(@depths(), was.verdicts.value, was.context, now.limit, at) else was.why[at]
+    })
+
+    now.why == filled(@depths(), was.verdicts.value, why, was.fill_gaps)
   }
 
   @cut(@selection_of(found).show_more(count))
@@ -302,7 +310,8 @@ fn Tree.verdicts<Node, E>(self, test: fn(Node) -> Verdict fails E) -> List<Verdi
 fn Tree.cut<Node: Copy>(self, take selection: Selection) -> Tree<Entry<Node>> {
   require selection.why.size == @rows.size
   proved require selection.depths.value == @depths()
-  claim is_result(result, self) and result.selection == old selection
+  claim is_result(result, self)
+  claim result.selection is some(own) and own.is_filled_from(old selection)
 
   selection.fill()
   var rows = List<Row<Entry<Node>>>(), position: Size = 0

@@ -120,3 +120,17 @@ proof fn placeholders_are_runs<Node>(
     prove start(row.node) == position
   }
 }
+
+// A placeholder for one node that isn't barred would be a gap in the selection.
+internal proof fn gaps_are_filled<Node>(found: Tree<Entry<Node>>, tree: Tree<Node>) {
+  require is_result(found, tree)
+  claim if found.selection is some(own) and own.fill_gaps { has_no_gaps(found.rows) }
+
+  if found.selection is some(own) and own.fill_gaps {
+    prove every index, row in found.rows {
+      if row.node is :hidden(run) and run.nodes == 1 { run.openable == 0 }
+    } by {
+      placeholder_is_run(found, tree, own, index)
+    }
+  }
+}
