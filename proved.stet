@@ -1,14 +1,14 @@
 // The package's rules from end to end, in terms of a caller's own nested type. This file is only
 // here for its proofs, and the package's users can't import it.
 
-part proofs/proved, proofs/search
+part proofs/proved, proofs/search, proofs/gaps
 
 import ./selection { Selection }
-import ./terms { is_above, is_hit, is_in_branch }
+import ./terms { is_above, is_gap, is_hit, is_in_branch, is_run_start }
 import ./tree_filter {
-  Context, Entry, Placeholder, Row, Siblings, Tree, Verdict, children_in, covers, family,
+  Context, Entry, Placeholder, Reason, Row, Siblings, Tree, Verdict, children_in, covers, family,
   family_skips, gaps_are_filled, has_longest_runs, has_no_gaps, is_faithful, is_later, is_result,
-  matches_in, roots_in, shows, span, start,
+  last_within, matches_in, placeholder_is_run, roots_in, shows, span, start,
 }
 
 pub data Topic { id: Int, subtopics: List<Topic> }
@@ -94,6 +94,36 @@ spec fn has_match(topics: [Topic], test: fn(Topic) -> Verdict) -> Bool {
       :skip => has_match(topic.subtopics, test)
       :bar => false
     }
+  }
+}
+
+pub data Searches { plain: Tree<Entry<Int>>, filled: Tree<Entry<Int>> }
+
+// The same search, without `fill_gaps` and with it.
+pub fn search_both_ways(
+  tree: Tree<Int>,
+  test: fn(Int) -> Verdict,
+  context: Context,
+  limit: Size?,
+) -> Searches {
+  claim result.filled.rows.size == result.plain.rows.size
+  claim every at, row in result.plain.rows { becomes(row, result.filled.rows[at]) }
+
+  plain = tree.filter(test, context, limit)
+  filled = tree.filter(test, context, limit, fill_gaps: true)
+  proof rows_line_up(plain, filled, tree, plain.rows.size)
+  Searches { plain, filled }
+}
+
+// A placeholder for one node that isn't barred gives way to that node. Any other row is unchanged.
+spec fn becomes(plain: Row<Entry<Int>>, filled: Row<Entry<Int>>) -> Bool {
+  if plain.node is :hidden(run) and run.nodes == 1 and run.openable == 1 {
+    filled.depth == plain.depth
+      and filled.node is :kept(kept)
+      and kept.position == run.position
+      and kept.reason == if run.matches == 1 { :matched } else { :filler }
+  } else {
+    filled == plain
   }
 }
 
