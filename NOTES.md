@@ -23,7 +23,7 @@
    total, which neither the limit nor any later step changes.
 10. Opening and showing more never hide a node that was shown, never call the test, and leave the
     earlier result as it was. All of these rules hold after any series of them.
-11. Gaps are only filled if the search asked for that. Otherwise the option changes no result's rows.
+11. Without `fill_gaps`, no gap is filled, by the search or by any later step.
 12. A search has as many rows with `fill_gaps` as without, and differs only in rows that were
     placeholders for one node.
 

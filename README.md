@@ -3,7 +3,8 @@
 Cuts any tree down to its matches and the paths that lead to them, so that each hit in a catalog or
 an outline is seen in its place. It can add a match's neighbors, marks why each node is there, and
 replaces each run of hidden siblings with a counted placeholder. It can also show just the first
-matches, and let the reader [open the rest](#limits-opening-and-showing-more).
+matches, and let the reader [open the rest](#limits-opening-and-showing-more), or
+[show the node](#filling-gaps) in place of "1 hidden".
 
 Add it to a Stet project with `stet add PATH_TO_THIS_FOLDER local/tree_filter`.
 
@@ -56,7 +57,7 @@ Make one once, and filter it as often as you like.
 | `Tree.from_nested(roots, children)` | Nodes that hold their children in a list. It borrows them. |
 | `Tree.from_links(roots, children)` | Ids into a table or an arena. It fails with `Cycle` if an id is its own ancestor. An id with several parents appears under each. |
 | `Tree.from_rows(rows)` | An outline, or any other tree that you walk yourself, pushing a `Row { depth, node }` for each node. It fails with `NoParent` if a row skips a level. |
-| `tree.filter(test, context, limit)` | Returns a smaller tree, whose nodes are entries. The context and the limit are optional. |
+| `tree.filter(test, context, limit, fill_gaps)` | Returns a smaller tree, whose nodes are entries. All but the test are optional. |
 | `tree.open(found, position, siblings)` | Returns a result in which a placeholder of `found` is opened. |
 | `tree.show_more(found, count)` | Returns a result with that many more matches than `found` shows. |
 | `found.total_matches()` | How many matches the search found, shown or not. |
@@ -100,6 +101,7 @@ A node has the first reason that applies:
 | `:descendant` | It's context below a match. |
 | `:sibling` | It's context beside a match. |
 | `:opened` | A placeholder that hid it was opened. |
+| `:filler` | With `fill_gaps`, it takes the place of a placeholder that would stand for it alone. |
 
 **To narrow a search, filter the original tree again.** If you filter a result, each of its
 placeholders counts as one node, and the new counts and positions are of that result's rows.
@@ -190,6 +192,40 @@ doesn't hold the hidden nodes. A tree of another shape fails with `OtherTree`, a
 no search returned. But other nodes in the same shape can't be told apart, and would get the old nodes'
 marks and bars. So when your data changes, search again.
 
+## Filling gaps
+A row that says "... 1 hidden" takes as much room as the node would. With `fill_gaps: true`, a
+placeholder for just one node gives way to that node, at the same depth and position. It's off by default.
+
+```stet
+import local/tree_filter { Row, Tree }
+
+fn main() {
+  names: List<Text> = ["Cocoa", "Green tea", "Juice", "Water", "Black tea"]
+  tree = Tree.from_rows(names.map(name => Row<Text> { depth: 0, node: name }))
+  found = tree.filter(name => if name.contains("tea") { :keep } else { :skip }, fill_gaps: true)
+  for row in found.rows {
+    match row.node {
+      :kept(kept) => Console.print("{kept.node} ({kept.reason})")
+      :hidden(run) => Console.print("... {run.nodes} hidden")
+    }
+  }
+}
+```
+```text
+Cocoa (filler)
+Green tea (matched)
+... 2 hidden
+Black tea (matched)
+```
+
+- A placeholder for two or more nodes stays, even if they're one sibling and its child.
+- A filler brings nothing with it. It's no placeholder, so opening it fails with `NoPlaceholder`.
+- The option carries over to `open` and `show_more`. Above, opening just Juice makes Water a filler.
+- **A barred node is never shown,** so its placeholder stays. You can still get "1 hidden", with an
+  `openable` of 0.
+- **A match past the limit that fills a gap is marked as matched,** so you may see more matches than
+  the limit. It brings no context, and since it's no longer hidden, `show_more` doesn't count it.
+
 ## Time and memory
 They grow in step with the number of rows, and no call recurses, so any depth is fine. In
 [bench/main.stet](bench/main.stet), filtering ten million nodes takes about a second or less, and
@@ -205,14 +241,16 @@ original tree, and the results of one search share nine more.
   If the links come from outside, count the calls in `children`, and fail when there are too many.
 
 ## What's proved
-**Filtering.** For any `Tree`, context, test and limit:
+**Filtering.** For any `Tree`, context, test and limit, with or without `fill_gaps`:
 - Every match within the limit is shown, and every node that's shown has all of its ancestors.
 - Nodes keep their values, their depths and their order.
 - No node of a barred branch is shown.
 - The nodes shown plus the counts in the placeholders equal the size of the original tree.
 - Each placeholder stands for one whole run of hidden siblings, in its place, and all four of its counts are right.
 - A node is shown exactly if one of the first five reasons applies, and is marked with the first that
-  does. For a match past the limit, that's whether one would apply to a skipped node.
+  does. For a match past the limit, that's whether one would apply to a skipped node. With
+  `fill_gaps`, a node that this leaves alone in a placeholder is shown too, unless it's barred. It's
+  marked as matched if it's a match, and otherwise as a filler.
 - The total is the number of matches outside barred branches, whatever the limit. It equals the nodes
   marked as matched plus the matches counted in placeholders.
 
@@ -221,8 +259,16 @@ original tree, and the results of one search share nine more.
   that were asked for, and changes no other node's mark. `show_more` never fails.
 - `show_more` raises or lifts the limit as described above. Each node then has the reason that a search
   with that limit gives it, or if that gives it none, stays as it was.
+- With `fill_gaps`, each then fills just the gaps that it left, as a search does.
 - Neither hides a node that was shown, or changes the total.
-- After any series of them, all the rules of filtering still hold, except that opened nodes are shown too.
+- After any series of them, all the rules of filtering still hold, except that opened nodes are shown too,
+  as are the nodes that filled gaps along the way.
+
+**Filling gaps.**
+- A search has as many rows with `fill_gaps` as without. Each placeholder for one node that isn't
+  barred becomes that node, and every other row is the same.
+- With it, after any series of steps, a placeholder only stands for one node if that node is barred.
+  Without it, no node is ever a filler.
 
 **The ways in and out.**
 - `from_nested` and `from_links` give a tree with just your roots, and under each node just its own
@@ -235,7 +281,7 @@ original tree, and the results of one search share nine more.
   was built for the roots.
 
 **From end to end.** [proved.stet](proved.stet) takes one nested type through `from_nested`, `filter`
-and `to_nested`, with any test and context, and no limit. It proves the first five rules of filtering
+and `to_nested`, with any test and context, and no limit or filling. It proves the first five rules of filtering
 against the nested nodes themselves, apart from `matches` and `openable`, and that without a filter they
 come back as they were.
 
@@ -260,4 +306,5 @@ On every tree of up to five nodes and on larger generated ones, `filter` is also
 plain recursive model, and the rules are checked from end to end by way of both `from_nested` and
 `from_links`.
 `open` and `show_more` are compared with the model too, for pairs of steps on every tree of up to four
-nodes, and for generated series of steps on larger ones.
+nodes, and for generated series of steps on larger ones. Each comparison with the model is made with
+and without `fill_gaps`.

@@ -21,7 +21,7 @@ stet add "$package" local/tree_filter >added.txt 2>&1 || { cat added.txt; exit 1
 # README.md accounts for these two.
 grep -F 'has 2 loops that may not terminate' added.txt || { cat added.txt; exit 1; }
 
-for nth in 1 2; do
+for nth in 1 2 3; do
   readme_block stet $nth >src/main.stet
   readme_block text $nth >expected.txt
   stet release
