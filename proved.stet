@@ -8,7 +8,7 @@ import ./terms { is_above, is_gap, is_hit, is_in_branch, is_run_start }
 import ./tree_filter {
   Context, Entry, Placeholder, Reason, Row, Siblings, Tree, Verdict, children_in, covers, family,
   family_skips, gaps_are_filled, has_longest_runs, has_no_gaps, is_faithful, is_later, is_result,
-  last_within, matches_in, placeholder_is_run, roots_in, shows, span, start,
+  matches_in, placeholder_is_run, roots_in, shows, span, start,
 }
 
 pub data Topic { id: Int, subtopics: List<Topic> }

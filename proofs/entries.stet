@@ -39,7 +39,7 @@ spec fn row_of<Node>(rows: [Row<Entry<Node>>], position: Int, count: Int) -> Int
 }
 
 // The last position before `end` whose node is no deeper than this, or -1.
-internal spec fn last_within(depths: [Size], depth: Int, end: Int) -> Int {
+spec fn last_within(depths: [Size], depth: Int, end: Int) -> Int {
   require 0 <= end <= depths.size
   decreases end
   claim -1 <= result < end and (result == -1 or depths[result] <= depth)

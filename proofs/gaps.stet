@@ -17,9 +17,6 @@ proof fn run_starts_once(depths: [Size], why: [Reason?], first: Int, at: Int) {
   require 0 <= first <= at < why.size, depths.size == why.size
   require every k in first..at + 1 { why[k] is none and depths[k] >= depths[first] }
   claim at == first or not is_run_start(depths, why, at)
-
-  previous = last_within(depths, depths[at], at)
-  if first < at { prove first <= previous and why[previous] is none }
 }
 
 // Two rows that start at the same node also end together.
