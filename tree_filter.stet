@@ -145,7 +145,13 @@ pub fn Tree.filter<Node: Copy, E>(
     result.rows.sum(row => matches_in(row.node)) == result.total_matches()
   }
 
-  @cut(Selection.new(@depths(), @verdicts(test), context, limit, fill_gaps))
+  found = @cut(Selection.new(@depths(), @verdicts(test), context, limit, fill_gaps))
+
+  // This shortens the search for a proof, which a user's release has to wait for.
+  prove found.selection is some(own)
+    and own.why == search_marks(own.depths.value, own.verdicts.value, context, limit, fill_gaps)
+
+  found
 }
 
 // How many matches the search found, whether or not they're shown. It's 0 if this isn't a result.
