@@ -4,7 +4,9 @@
 part proofs/proved, proofs/search, proofs/gaps
 
 import ./selection { Selection }
-import ./terms { is_above, is_gap, is_hit, is_in_branch, is_run_start }
+import ./terms {
+  is_above, is_gap, is_hit, is_in_branch, is_run_start, limited_reason, search_marks,
+}
 import ./tree_filter {
   Context, Entry, Placeholder, Reason, Row, Siblings, Tree, Verdict, children_in, covers, family,
   family_skips, gaps_are_filled, has_longest_runs, has_no_gaps, is_faithful, is_later, is_result,
@@ -111,6 +113,12 @@ pub fn search_both_ways(
 
   plain = tree.filter(test, context, limit)
   filled = tree.filter(test, context, limit, fill_gaps: true)
+  prove is_filled_twin(plain, filled, tree) by {
+    if plain.selection is some(was) {
+      marks_are_filled(was.depths.value, was.verdicts.value, context, limit)
+    }
+  }
+
   proof rows_line_up(plain, filled, tree, plain.rows.size)
   Searches { plain, filled }
 }

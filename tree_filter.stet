@@ -134,6 +134,7 @@ pub fn Tree.filter<Node: Copy, E>(
       and own.context == context
       and own.limit == limit
       and own.fill_gaps == fill_gaps
+      and own.why == search_marks(own.depths.value, own.verdicts.value, context, limit, fill_gaps)
   }
 
   // No match is lost, whatever the limit.

@@ -12,6 +12,18 @@ spec fn is_filled_twin(plain: Tree<Entry<Int>>, filled: Tree<Entry<Int>>, tree: 
     and now.why == terms.filled(was.depths.value, was.verdicts.value, was.why, true)
 }
 
+// Filling the gaps of a plain search gives the marks of a search with the option.
+proof fn marks_are_filled(depths: [Size], verdicts: [Verdict], context: Context, limit: Size?) {
+  require depths.size == verdicts.size
+
+  spec plain = search_marks(depths, verdicts, context, limit, false)
+  claim search_marks(depths, verdicts, context, limit, true)
+    == terms.filled(depths, verdicts, plain, true)
+
+  prove plain
+    == range_list(0, depths.size).map(at => limited_reason(depths, verdicts, context, limit, at))
+}
+
 // Any later node of a run has a parent or a previous sibling in it.
 proof fn run_starts_once(depths: [Size], why: [Reason?], first: Int, at: Int) {
   require 0 <= first <= at < why.size, depths.size == why.size
