@@ -244,29 +244,29 @@ original tree, and the results of one search share nine more.
 **Filtering.** For any `Tree`, context, test and limit, with or without `fill_gaps`:
 - Every match within the limit is shown, and every node that's shown has all of its ancestors.
 - Nodes keep their values, their depths and their order.
-- No node of a barred branch is shown.
+- No node of a barred branch has a row in the result.
 - The nodes shown plus the counts in the placeholders equal the size of the original tree.
 - Each placeholder stands for one whole run of hidden siblings, in its place, and all four of its counts are right.
-- A node is shown exactly if one of the first five reasons applies, and is marked with the first that
-  does. For a match past the limit, that's whether one would apply to a skipped node. With
-  `fill_gaps`, a node that this leaves alone in a placeholder is shown too, unless it's barred. It's
-  marked as matched if it's a match, and otherwise as a filler.
+- Outside barred branches, a node is shown exactly if a [reason](#filtering) applies, and is marked with the
+  first that does. But a match past the limit is shown just where a skipped node would be. It's still
+  marked as matched.
 - The total is the number of matches outside barred branches, whatever the limit. It equals the nodes
   marked as matched plus the matches counted in placeholders.
 
 **Opening and showing more.** For any result, with the tree that was searched:
 - `open` fails exactly if no placeholder starts at the position. Otherwise it shows just the siblings
-  that were asked for, and changes no other node's mark. `show_more` never fails.
-- `show_more` raises or lifts the limit as described above. Each node then has the reason that a search
-  with that limit gives it, or if that gives it none, stays as it was.
-- With `fill_gaps`, each then fills just the gaps that it left, as a search does.
+  that were asked for, and changes no other node's mark.
+- `show_more` never fails. It raises the limit just far enough to take in `count` hidden matches, or lifts
+  it if fewer are hidden. The matches within the new limit, their ancestors, their context and their kept
+  branches are marked as in a new search. Every other node stays as it was.
+- With `fill_gaps`, each step also fills just the gaps that it leaves.
 - Neither hides a node that was shown, or changes the total.
-- After any series of them, all the rules of filtering still hold, except that opened nodes are shown too,
-  as are the nodes that filled gaps along the way.
+- After any series of steps, all the rules of filtering still hold, with being opened as one more reason.
 
 **Filling gaps.**
 - A search has as many rows with `fill_gaps` as without. Each placeholder for one node that isn't
-  barred becomes that node, and every other row is the same.
+  barred becomes that node, marked as matched if it's a match and otherwise as a filler. Every other
+  row is the same.
 - With it, after any series of steps, a placeholder only stands for one node if that node is barred.
   Without it, no node is ever a filler.
 
@@ -281,16 +281,23 @@ original tree, and the results of one search share nine more.
   was built for the roots.
 
 **From end to end.** [proved.stet](proved.stet) takes one nested type through `from_nested`, `filter`
-and `to_nested`, with any test and context, and no limit or filling. It proves the first five rules of filtering
-against the nested nodes themselves, apart from `matches` and `openable`, and that without a filter they
-come back as they were.
+and `to_nested`, with any test and context, and no limit or filling. It proves the first five rules of
+filtering in terms of the nested nodes themselves, leaving out a placeholder's `matches` and `openable`.
+It also proves that nodes which aren't filtered come back as they were.
 
 No call panics unless your function does, or memory runs out. `filter`, `from_rows` and `to_nested`
 always end if your function does, and `open` and `show_more` always end.
 
-**Where the proofs stop.** They're checked with Int nodes and with that nested type, and the code is
-the same for other types. They cover a `test`, `children` or `build` that changes nothing and uses no
-port. They say nothing about a call that never returns.
+**Where the proofs stop.**
+- Barring is only proved of a result's rows. A kept node is your own value, and still holds any barred children.
+- Giving `open` and `show_more` the tree that you searched is up to you. Given other nodes in the same
+  shape, they can show a node that your test would bar.
+- The proofs are checked with Int nodes, and for `from_nested`, `filter` and `to_nested`, with that nested
+  type too. The code is the same for other types.
+- They cover a `test`, `children` or `build` that changes nothing and uses no port, and say nothing
+  about a call that never returns.
+- Your own build doesn't find the proof that `open` can't panic, so a program that calls it can't be
+  released under `must not panic`.
 
 ## What's only tested
 - That the two walks end.
