@@ -3,13 +3,7 @@
 # package's guards again with less help from its claims, so it can fail where `stet prove` passes.
 set -eu
 
-package=$PWD
-project=$(mktemp -d)
-trap 'rm -rf "$project"' EXIT
-cd "$project"
-
-stet new . tool empty
-stet add "$package" local/tree_filter >added.txt 2>&1 || { cat added.txt; exit 1; }
+. test/new_project.sh
 
 # This one has ids of Text, and closures that use a port.
 cat >src/main.stet <<'END'

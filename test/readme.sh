@@ -2,10 +2,7 @@
 # Releases README.md's examples in a new project, and checks that they print what it says.
 set -eu
 
-package=$PWD
-project=$(mktemp -d)
-trap 'rm -rf "$project"' EXIT
-cd "$project"
+. test/new_project.sh
 
 # Prints the Nth block in README.md that's marked with this language.
 readme_block() {
@@ -13,9 +10,6 @@ readme_block() {
     '$0 == start && ++seen == nth { on = 1; next } on && $0 == "```" { exit } on' \
     "$package/README.md"
 }
-
-stet new . tool empty
-stet add "$package" local/tree_filter >added.txt 2>&1 || { cat added.txt; exit 1; }
 
 # README.md accounts for these two.
 grep -F 'has 2 loops that may not terminate' added.txt || { cat added.txt; exit 1; }
