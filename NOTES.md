@@ -26,6 +26,7 @@
 11. Without `fill_gaps`, no gap is filled, by the search or by any later step.
 12. A search has as many rows with `fill_gaps` as without, and differs only in rows that were
     placeholders for one node.
+13. A program that says `must not panic` can be released when it searches, opens and shows more.
 
 ## Other rules
 - A node that's shown as a sibling doesn't bring its children. They become a placeholder under it.

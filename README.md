@@ -296,8 +296,6 @@ always end if your function does, and `open` and `show_more` always end.
   type too. The code is the same for other types.
 - They cover a `test`, `children` or `build` that changes nothing and uses no port, and say nothing
   about a call that never returns.
-- Your own build doesn't find the proof that `open` can't panic, so a program that calls it can't be
-  released under `must not panic`.
 
 ## What's only tested
 - That the two walks end.
@@ -308,6 +306,8 @@ always end if your function does, and `open` and `show_more` always end.
 - That a tree of another shape is refused with `OtherTree`.
 - That trees 200,000 nodes deep or wide work.
 - That a new project can add the package, and release the examples above.
+- That a program which says `must not panic` can be released with every call, when its nodes are
+  numbers, text or borrowed from a nested tree.
 
 On every tree of up to five nodes and on larger generated ones, `filter` is also compared with a
 plain recursive model, and the rules are checked from end to end by way of both `from_nested` and

@@ -126,6 +126,9 @@ pub fn Selection.open(self, position: Int, siblings: Siblings) -> Selection fail
 
 // A run starts at a hidden node if its previous sibling is shown, or for a first child, its parent.
 fn Selection.starts_run(self, position: Int) -> Bool {
+  // So `open` stays in range. A user's release doesn't get that from the longer claim.
+  claim if result { 0 <= position < @why.size }
+
   claim result == is_run_start(@depths.value, @why, position)
 
   if not 0 <= position < @why.size or @why[position] is not none { return false }
@@ -137,6 +140,9 @@ fn Selection.starts_run(self, position: Int) -> Bool {
 // The siblings that aren't barred, in the run that starts here.
 fn Selection.openable_from(self, position: Size) -> List<Size> {
   require position < @why.size
+
+  // So `open` stays in range. A user's release doesn't get that from the longer claim.
+  claim result.all(at => at < @why.size)
 
   spec end = run_end(@depths.value, @why, @depths[position], position)
   claim lists_allowed(result, @depths.value, @verdicts.value, position, end)
