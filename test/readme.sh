@@ -1,15 +1,8 @@
 #!/bin/sh
-# Releases README.md's examples in a new project, and checks that they print what it says.
+# Releases README.md's first three examples in a new project, and checks that they print what it says.
 set -eu
 
 . test/new_project.sh
-
-# Prints the Nth block in README.md that's marked with this language.
-readme_block() {
-  awk -v start='```'"$1" -v nth="$2" \
-    '$0 == start && ++seen == nth { on = 1; next } on && $0 == "```" { exit } on' \
-    "$package/README.md"
-}
 
 # README.md accounts for these two.
 grep -F 'has 2 loops that may not terminate' added.txt || { cat added.txt; exit 1; }
