@@ -7,7 +7,7 @@ set -eu
 readme_block stet 4 >src/main.stet
 readme_block text 4 >expected.txt
 cat >src/main.tests <<'END'
-import local/tree_filter { Placeholder }
+import local/tree_filter { Context, Placeholder, Verdict }
 
 fn tea_search(catalog: [Item]) -> Tree<Entry<read Item>> {
   tree = Tree.from_nested(catalog, item => item.items)
@@ -30,6 +30,53 @@ test "a barred child's name makes no difference, and the name of a node that's s
 
   // Equality itself still looks at all that a node holds.
   expect tea_search(secret).rows != tea_search(private).rows
+}
+
+type Few = Int where 0 <= it <= 2
+data Step { climb: Few, verdict: Verdict, is_starred: Bool }
+
+// Each item is named after its verdict, and may have a star too.
+fn catalog_of(steps: [Step]) -> List<Item> {
+  var rows = List<Row<Text>>(), deepest: Size = 0
+  for step in steps {
+    depth: Size = max(deepest - step.climb, 0)
+    rows.push(Row { depth, node: step.verdict.name + if step.is_starred { "*" } else { "" } })
+    deepest = depth + 1
+  }
+
+  Tree.from_rows(rows).to_nested((name, take items) => Item { name, items })
+}
+
+fn named_search(catalog: [Item], limit: Size?) -> Tree<Entry<read Item>> {
+  Tree.from_nested(catalog, item => item.items).filter(item => {
+    Verdict.from_name(item.name.trim_chars("*")) else panic("it's named after its verdict")
+  }, Context { after: 1 }, limit)
+}
+
+// All that a reader could be shown.
+fn page(found: Tree<Entry<read Item>>) -> List<Text> {
+  found.rows.map(row => match row.node {
+    :kept(kept) => "{row.depth} {kept.node.name} {kept.reason} {kept.position}"
+    :hidden(run) => "{row.depth} {run}"
+  })
+}
+
+test "a change to any node makes a difference exactly if a reader could see it" (
+  steps: List<Step>,
+  at: u8,
+  step: Step,
+  limit: Few?,
+  other_limit: Few?,
+) {
+  if steps.is_empty() { return }
+  var changed = copy steps
+  edit node = changed[Int(at) % steps.size]
+  node = each(step, Step { ..node, is_starred: not node.is_starred })
+  before = catalog_of(steps)
+  after = catalog_of(changed)
+  one = named_search(before, limit)
+  other = named_search(after, each(limit, other_limit))
+  expect (shown(one) == shown(other)) == (page(one) == page(other))
 }
 END
 stet release
