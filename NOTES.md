@@ -52,5 +52,7 @@
   of one shape apart.
 - A position at which no placeholder starts is refused, even if no sibling is asked for.
 - A tree that no search returned has a total of 0 matches, and can't be opened.
-- Two results are `==` only if they remember the same search. To compare what they show, compare `rows`.
+- Two results are `==` only if they remember the same search, and `==` on their `rows` compares each kept
+  node whole, with any hidden children. To compare what they show, first replace each node with the fields
+  that are shown, as README.md does.
 - A result can't be a `const`, since it shares memory with the results that follow it. Its `rows` can.

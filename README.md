@@ -226,6 +226,52 @@ Black tea (matched)
 - **A match past the limit that fills a gap is marked as matched,** so you may see more matches than
   the limit. It brings no context, and since it's no longer hidden, `show_more` doesn't count it.
 
+## Comparing what two results show
+**Don't use `==` on the results, or on the rows of a nested tree.** Two results are equal only if they
+remember the same search. And a kept node is your own value, so comparing rows compares all of its
+children too, even hidden and barred ones. On a deep tree, that takes time that grows with the square of
+the depth.
+
+Instead, replace each node with just the fields that you show, and compare those rows. That ignores
+what's in the hidden nodes, and its time grows in step with the rows.
+
+```stet
+import local/tree_filter { Entry, Kept, Row, Tree }
+
+data Item { name: Text, items: List<Item> = [] }
+
+// The same rows, with a name in place of each item and all that it holds.
+fn shown(found: Tree<Entry<read Item>>) -> List<Row<Entry<Text>>> {
+  found.rows.map(row => {
+    entry: Entry<Text> = match row.node {
+      :kept(Kept { node, reason, position }) => :kept(Kept { node: node.name, reason, position })
+      :hidden(run) => :hidden(run)
+    }
+
+    Row { depth: row.depth, node: entry }
+  })
+}
+
+fn search(catalog: [Item]) -> Tree<Entry<read Item>> {
+  tree = Tree.from_nested(catalog, item => item.items)
+  tree.filter(item => if item.name.contains("tea") { :keep } else { :bar })
+}
+
+fn main() {
+  secret: List<Item> = [Item { name: "tea", items: [Item { name: "Secret" }] }]
+  private: List<Item> = [Item { name: "tea", items: [Item { name: "Private" }] }]
+  Console.print("Equal rows: {search(secret).rows == search(private).rows}")
+  Console.print("Show the same: {shown(search(secret)) == shown(search(private))}")
+}
+```
+```text
+Equal rows: false
+Show the same: true
+```
+
+Placeholders are still compared, with their counts. If your nodes hold nothing but what you show, as
+numbers and text do, you can compare `rows` as they are.
+
 ## Time and memory
 They grow in step with the number of rows, and no call recurses, so any depth is fine. In
 [bench/main.stet](bench/main.stet), filtering ten million nodes takes about a second or less, and
@@ -306,6 +352,7 @@ always end if your function does, and `open` and `show_more` always end.
 - That a tree of another shape is refused with `OtherTree`.
 - That trees 200,000 nodes deep or wide work.
 - That a new project can add the package, and release the examples above.
+- That the way to compare results sees just what's shown, and is quick on a chain 200,000 deep.
 - That a program which says `must not panic` can be released with every call, when its nodes are
   numbers, text or borrowed from a nested tree.
 
