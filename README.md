@@ -59,7 +59,7 @@ Make one once, and filter it as often as you like.
 | `Tree.from_rows(rows)` | An outline, or any other tree that you walk yourself, pushing a `Row { depth, node }` for each node. It fails with `NoParent` if a row skips a level. |
 | `tree.filter(test, context, limit, fill_gaps)` | Returns a smaller tree, whose nodes are entries. All but the test are optional. |
 | `tree.open(found, position, siblings)` | Returns a result in which a placeholder of `found` is opened. |
-| `tree.show_more(found, count)` | Returns a result with that many more matches than `found` shows. |
+| `tree.show_more(found, count)` | Returns a result whose limit takes in the first `count` matches that `found` hides, or all if there are fewer. [Other matches may appear with them](#limits-opening-and-showing-more). |
 | `found.total_matches()` | How many matches the search found, shown or not. |
 | `tree.to_nested(build)` | Rebuilds a tree in a nested type of yours, from each node and its finished children. Give the result a type, such as `List<Branch>`. |
 | `tree.size()` | The number of rows. |
@@ -175,6 +175,9 @@ One more, of 3 matches:
 and kept branches. A later match brings nothing with it. It's shown only where a skipped node would
 be, and is then marked as matched. The test is called just as it is with no limit.
 
+**A limit doesn't bound the rows,** or the matches that are shown, so don't take it for the size of a page.
+If the first match keeps a branch with 200,000 nodes below it, a limit of 1 gives 200,001 rows.
+
 **`open`** takes a placeholder's `position`, and which of its siblings to show: `:all`, which is the
 default, `:first(n)` or `:last(n)`. Barred siblings stay hidden, and don't use up `n`. An opened node
 is marked as opened, or as matched if it's a match. Its children become a placeholder, which can be
@@ -184,8 +187,11 @@ opened in turn. If no placeholder of that result starts at the position, it fail
 now, or lifts it if fewer are hidden. The answer is that of a search with the new limit and the same
 context, with all that was opened still shown. A `count` of 0 changes nothing.
 
-Both can follow any search and each other, and neither calls the test. Each returns a new result, so
-to let a reader go back, keep the earlier one.
+So more than `count` matches can appear, as context, in a kept branch or to fill a gap. With six matching
+roots, `after: 1` and a limit of 1, you see two matches, and after asking for 1 more you see four.
+
+`open` and `show_more` can follow any search and each other, and neither calls the test. Each returns a
+new result, so to let a reader go back, keep the earlier one.
 
 **Call them on the tree that you searched.** A result remembers the test's answers by position, and
 doesn't hold the hidden nodes. A tree of another shape fails with `OtherTree`, as does a `found` that
