@@ -7,7 +7,7 @@ set -eu
 readme_block stet 5 >src/main.stet
 readme_block text 5 >expected.txt
 cat >src/main.tests <<'END'
-import local/tree_filter { Kept, OtherTree, Placeholder }
+import local/tree_filter { Context, Kept, OtherTree, Placeholder, Siblings, Verdict }
 
 test "a tree that's made from a result's rows forgets the search, but the rows give its total" {
   names: List<Text> = ["a", "b", "c"]
@@ -23,6 +23,46 @@ test "a tree that's made from a result's rows forgets the search, but the rows g
   expect tree.open(saved, 1) fails OtherTree {}
   expect tree.show_more(saved, 1) fails OtherTree {}
   expect total_in(saved.rows) == 3
+}
+
+type Few = Int where 0 <= it <= 2
+data Step { climb: Few, verdict: Verdict }
+data Search { steps: List<Step>, before: Few, after: Few, below: Few, limit: Few?, fill_gaps: Bool }
+
+// To open, a click picks one of the placeholders by number.
+type Click = open(u8, Siblings) | more(Few)
+
+// Each node is the name of its verdict.
+fn Search.tree(self) -> Tree<Text> {
+  var rows = List<Row<Text>>(), deepest: Size = 0
+  for step in @steps {
+    depth: Size = max(deepest - step.climb, 0)
+    rows.push(Row { depth, node: step.verdict.name })
+    deepest = depth + 1
+  }
+
+  Tree.from_rows(rows)
+}
+
+fn clicked(tree: Tree<Text>, found: Tree<Entry<Text>>, click: Click) -> Tree<Entry<Text>> {
+  runs = found.rows.filter_map(row => if row.node is :hidden(run) { run.position } else { none })
+  match click {
+    :open(_, _) if runs.is_empty() => found
+    :open(pick, siblings) => tree.open(found, runs[Int(pick) % runs.size], siblings)
+    :more(count) => tree.show_more(found, count)
+  }
+}
+
+test "the rows give the total, after any search and any steps" (search: Search, clicks: List<Click>) {
+  tree = search.tree()
+  context = Context { before: search.before, after: search.after, below: search.below }
+  var found = tree.filter(name => {
+    Verdict.from_name(name) else panic("it's the name of its verdict")
+  }, context, search.limit, search.fill_gaps)
+
+  total = found.total_matches()
+  for click in clicks { found = clicked(tree, found, click) }
+  expect total_in(Tree.from_rows(found.rows).rows) == total
 }
 END
 stet release
