@@ -51,7 +51,8 @@
 - A step is given the original tree again. It refuses a tree of another shape, but can't tell two trees
   of one shape apart.
 - A position at which no placeholder starts is refused, even if no sibling is asked for.
-- A tree that no search returned has a total of 0 matches, and can't be opened.
+- A tree that no search returned has a total of 0 matches, and can't be opened, even if it was made from a
+  result's rows.
 - Two results are `==` only if they remember the same search, and `==` on their `rows` compares each kept
   node whole, with any hidden children. To compare what they show, first replace each node with the fields
   that are shown, as README.md does.

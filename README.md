@@ -60,7 +60,7 @@ Make one once, and filter it as often as you like.
 | `tree.filter(test, context, limit, fill_gaps)` | Returns a smaller tree, whose nodes are entries. All but the test are optional. |
 | `tree.open(found, position, siblings)` | Returns a result in which a placeholder of `found` is opened. |
 | `tree.show_more(found, count)` | Returns a result whose limit takes in the first `count` matches that `found` hides, or all if there are fewer. [Other matches may appear with them](#limits-opening-and-showing-more). |
-| `found.total_matches()` | How many matches the search found, shown or not. |
+| `found.total_matches()` | How many matches the search found, shown or not. It's 0 for a tree that's [made from a result's rows](#saving-a-results-rows). |
 | `tree.to_nested(build)` | Rebuilds a tree in a nested type of yours, from each node and its finished children. Give the result a type, such as `List<Branch>`. |
 | `tree.size()` | The number of rows. |
 
@@ -278,6 +278,45 @@ Show the same: true
 Placeholders are still compared, with their counts. If your nodes hold nothing but what you show, as
 numbers and text do, you can compare `rows` as they are.
 
+## Saving a result's rows
+**Rows forget their search.** If you make a tree from a result's `rows`, as a server might after saving
+them, its `total_matches()` is 0, with no failure. `open` and `show_more` refuse it with `OtherTree`.
+
+- **To get the total from the rows,** count the nodes that are marked as matched, and add each
+  placeholder's `matches`.
+- **To go on opening or showing more,** keep the result itself in memory. Or else repeat the search on the
+  same tree, with the same test and options, and then repeat its steps in order.
+
+```stet
+import local/tree_filter { Entry, Row, Tree }
+
+// The sum is an i128 so that no rows can overflow it, which `must not panic` asks for.
+fn total_in(rows: [Row<Entry<Text>>]) -> i128 {
+  rows.sum(row => match row.node {
+    :kept(kept) => i128(if kept.reason == :matched { 1 } else { 0 })
+    :hidden(run) => i128(run.matches)
+  })
+}
+
+fn main() {
+  names: List<Text> = ["a", "b", "c"]
+  tree = Tree.from_rows(names.map(name => Row<Text> { depth: 0, node: name }))
+  found = tree.filter(_ => :keep, limit: 1)
+  saved = Tree.from_rows(found.rows)
+  Console.print("The result reports {found.total_matches()}")
+  Console.print("A tree of its rows reports {saved.total_matches()}")
+  Console.print("Its rows add up to {total_in(saved.rows)}")
+}
+```
+```text
+The result reports 3
+A tree of its rows reports 0
+Its rows add up to 3
+```
+
+With a nested tree, save just the fields that you show, as `shown` gives them
+[above](#comparing-what-two-results-show). A kept node still holds any barred children.
+
 ## Time and memory
 They grow in step with the number of rows, and no call recurses, so any depth is fine. In
 [bench/main.stet](bench/main.stet), filtering ten million nodes takes about a second or less, and
@@ -359,6 +398,7 @@ always end if your function does, and `open` and `show_more` always end.
 - That trees 200,000 nodes deep or wide work.
 - That a new project can add the package, and release the examples above.
 - That the way to compare results sees just what's shown, and is quick on a chain 200,000 deep.
+- That the example's `total_in` gives the total, and that a tree made from a result's rows forgets its search.
 - That a program which says `must not panic` can be released with every call, when its nodes are
   numbers, text or borrowed from a nested tree.
 

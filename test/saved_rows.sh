@@ -4,7 +4,7 @@ set -eu
 
 . test/new_project.sh
 
-readme_block stet 5 >src/main.stet
+{ echo 'must not panic'; readme_block stet 5; } >src/main.stet
 readme_block text 5 >expected.txt
 cat >src/main.tests <<'END'
 import local/tree_filter { Context, Kept, OtherTree, Placeholder, Siblings, Verdict }
