@@ -1,11 +1,7 @@
 # Notes
 
 ## Open questions
-- **Should a gap of one barred node stay a placeholder?** It does. The ticket on filling gaps makes no
-  exception for it, but showing it would break rule 3. So "1 hidden" can still appear, with nothing to open.
-- **Should a match that fills a gap be marked as matched?** It is. That ticket calls every such node a
-  filler, but a match past the limit would then be counted nowhere, against rule 9. So a search can show
-  more matches than its limit. The alternative is to leave that match in its placeholder.
+None.
 
 ## Rules that must always hold
 1. Every match within the limit is shown, and every node that's shown has all of its ancestors. A node
@@ -47,6 +43,8 @@
   The limit then also takes in any earlier match that was opened or filled a gap, which gains its context.
 - With `fill_gaps`, a placeholder for one node that isn't barred gives way to that node, in the search and
   after each later step. The node brings nothing with it, and takes an earlier reason if it gains one.
+- A lone barred node stays a placeholder, even with `fill_gaps`, so "1 hidden" can appear with nothing to open.
+- A match past the limit that fills a gap is marked as matched, and not as a filler, so that it's still counted.
 - The counts are fields of a placeholder.
 - A step is given the original tree again. It refuses a tree of another shape, but can't tell two trees
   of one shape apart.
