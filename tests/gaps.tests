@@ -1,13 +1,12 @@
 // Showing a node in place of a placeholder that would stand for it alone.
-import tree_filter { Context, Entry, NoPlaceholder, Row, Tree, Verdict }
+import tree_filter { Context, Entry, NoPlaceholder, Tree, Verdict }
 import ./outlines { from_outline, written }
 
 fn shop() -> Tree<Text> {
-  from_outline([
-    "Drinks", ".Cocoa", ".Green tea", ".Juice", ".Water", ".Black tea",
-    "Kitchen", ".Pans", "..Wok", ".Tea sets", "..Cup",
-    "Gift cards",
-  ])
+  from_outline(
+    "Drinks; .Cocoa; .Green tea; .Juice; .Water; .Black tea; "
+      + "Kitchen; .Pans; ..Wok; .Tea sets; ..Cup; Gift cards"
+  )
 }
 
 fn verdict(name: Text) -> Verdict {
@@ -64,13 +63,13 @@ test "a gap that's left by showing more is filled" {
 }
 
 test "a tree with no match is only shown if it has one node" {
-  expect written(from_outline(["Cup"]).filter(verdict, fill_gaps: true)) == "Cup filler"
-  expect written(from_outline(["Cup", "Pot"]).filter(verdict, fill_gaps: true)) == "[2 2 0 2 @0]"
-  expect from_outline([]).filter(verdict, fill_gaps: true).size() == 0
+  expect written(from_outline("Cup").filter(verdict, fill_gaps: true)) == "Cup filler"
+  expect written(from_outline("Cup; Pot").filter(verdict, fill_gaps: true)) == "[2 2 0 2 @0]"
+  expect from_outline("").filter(verdict, fill_gaps: true).size() == 0
 }
 
 test "a barred node never fills a gap, in a search or after a step" {
-  tree = from_outline(["Tea", ".Secret", "Cup", "Secret"])
+  tree = from_outline("Tea; .Secret; Cup; Secret")
   found = tree.filter(verdict, fill_gaps: true)
   expect written(found) == "Tea matched; .[1 1 0 0 @1]; [2 2 0 1 @2]"
   expect written(tree.open(found, 2)) == "Tea matched; .[1 1 0 0 @1]; Cup opened; [1 1 0 0 @3]"
@@ -78,7 +77,7 @@ test "a barred node never fills a gap, in a search or after a step" {
 }
 
 test "a match past the limit that fills a gap is marked as one, and isn't one more to show" {
-  tree = from_outline(["Teas", ".Green tea", "Cup", "Pot", "Teapot"])
+  tree = from_outline("Teas; .Green tea; Cup; Pot; Teapot")
   found = tree.filter(verdict, limit: 1, fill_gaps: true)
   expect written(found) == "Teas matched; .Green tea matched; [3 3 1 3 @2]"
   expect found.total_matches() == 3
@@ -87,7 +86,7 @@ test "a match past the limit that fills a gap is marked as one, and isn't one mo
 }
 
 test "a filler takes an earlier reason if it gains one" {
-  tree = from_outline(["Green tea", "Cup", "Black tea"])
+  tree = from_outline("Green tea; Cup; Black tea")
   first = tree.filter(verdict, Context { before: 1 }, limit: 1, fill_gaps: true)
   opened = tree.open(first, 1, :last(1))
   expect written(opened) == "Green tea matched; Cup filler; Black tea matched"

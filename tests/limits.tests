@@ -3,7 +3,7 @@ import tree_filter { Context, Row, Tree }
 import ./outlines { from_outline, written }
 
 test "asking for one more match can show several more" {
-  tree = from_outline(["a", "b", "c", "d", "e", "f"])
+  tree = from_outline("a; b; c; d; e; f")
   found = tree.filter(_ => :keep, Context { after: 1 }, limit: 1)
   expect written(found) == "a matched; b matched; [4 4 4 4 @2]"
   expect written(tree.show_more(found, 1))

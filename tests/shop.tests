@@ -1,15 +1,13 @@
 // Limits, counts, opening and showing more, on one small catalog.
 import tree_filter { Context, Entry, NoPlaceholder, OtherTree, Row, Siblings, Tree, Verdict }
-import ./outlines
+import ./outlines { from_outline }
 
-// A dot is one level.
-const outline: List<Text> = [
-  "Drinks", ".Cocoa", ".Green tea", ".Staff only", "..Staff tea", ".Water", ".Black tea",
-  "Kitchen", ".Pans", ".Tea sets", "..Cup", "..Pot",
-  "Drafts", ".Tea cozy",
-]
-
-fn shop() -> Tree<Text> { outlines.from_outline(outline) }
+fn shop() -> Tree<Text> {
+  from_outline(
+    "Drinks; .Cocoa; .Green tea; .Staff only; ..Staff tea; .Water; .Black tea; "
+      + "Kitchen; .Pans; .Tea sets; ..Cup; ..Pot; Drafts; .Tea cozy"
+  )
+}
 
 fn verdict(name: Str) -> Verdict {
   if name is "Staff only" | "Drafts" { return :bar }
