@@ -1,12 +1,12 @@
 // What a caller bars may be a secret, so nothing about it but its size may reach the result.
 import tree_filter { Context, Entry, Row, Tree }
-import ./topics { Few, Step, Topic, size_of }
+import ./topics { DrawnNode, Few, Topic, size_of }
 
 // The ids that the test was given, and the result with an id in place of each topic.
-data Outcome { tested: List<Size>, rows: List<Row<Entry<Size>>> }
+data Outcome { tested: List<Int>, rows: List<Row<Entry<Int>>> }
 
 fn outcome(roots: [Topic], context: Context, fill_gaps: Bool) -> Outcome {
-  var tested = List<Size>()
+  var tested = List<Int>()
   found = Tree
     .from_nested(roots, topic => topic.subtopics)
     .filter(topic => {
@@ -29,7 +29,7 @@ fn with_other_secrets(topic: Topic) -> Topic {
 }
 
 // The ids in reading order, without those below a barred topic.
-fn reachable(topic: Topic) -> List<Size> {
+fn reachable(topic: Topic) -> List<Int> {
   if topic.verdict == :bar { [topic.id] } else { [topic.id] + topic.subtopics.flat_map(reachable) }
 }
 
@@ -46,12 +46,12 @@ test "what's in a barred branch changes nothing, in any tree of up to five nodes
 }
 
 test "what's in a barred branch changes nothing in a larger tree" (
-  steps: List<Step>,
+  drawn: List<DrawnNode>,
   before: Few,
   after: Few,
   below: Few,
 ) {
-  check_secrecy(topics.from_steps(steps), Context { before, after, below })
+  check_secrecy(topics.from_drawn(drawn), Context { before, after, below })
 }
 
 test "an id with two parents is only barred under the one that's barred" {
@@ -68,9 +68,9 @@ test "an id with two parents is only barred under the one that's barred" {
 
 // Searches with a limit, shows one more, and then opens placeholders for as long as any can be
 // opened. It returns each result's rows, with an id in place of each topic.
-fn browsed(roots: [Topic], limit: Size, fill_gaps: Bool) -> List<List<Row<Entry<Size>>>> {
+fn browsed(roots: [Topic], limit: Size, fill_gaps: Bool) -> List<List<Row<Entry<Int>>>> {
   tree = Tree.from_nested(roots, topic => topic.subtopics)
-  var tested = List<Size>(), pages = List<List<Row<Entry<Size>>>>()
+  var tested = List<Int>(), pages = List<List<Row<Entry<Int>>>>()
   first = tree.filter(topic => {
     tested.push(topic.id)
     topic.verdict
@@ -91,15 +91,15 @@ fn browsed(roots: [Topic], limit: Size, fill_gaps: Bool) -> List<List<Row<Entry<
   pages
 }
 
-fn allowed(topic: Topic) -> List<Size> {
+fn allowed(topic: Topic) -> List<Int> {
   if topic.verdict == :bar { [] } else { [topic.id] + topic.subtopics.flat_map(allowed) }
 }
 
 test "opening everything shows all but the barred branches, and tells nothing of what's in them" (
-  steps: List<Step>,
+  drawn: List<DrawnNode>,
   limit: Few,
 ) {
-  roots = topics.from_steps(steps)
+  roots = topics.from_drawn(drawn)
   fill_gaps = each(false, true)
   pages = browsed(roots, limit, fill_gaps)
   shown =

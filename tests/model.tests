@@ -1,6 +1,6 @@
 // Compares the package with a slow model, which recurses over nested nodes.
 import tree_filter { Context, Entry, Kept, NoPlaceholder, Placeholder, Reason, Row, Siblings, Tree }
-import ./topics { Few, Step, Topic, has_hit, hits_in, is_hit, size_of }
+import ./topics { DrawnNode, Few, Topic, has_hit, hits_in, is_hit, size_of }
 
 fn is_beside_hit(topic: Topic, family: [Topic], context: Context) -> Bool {
   allowed = family.filter(each => each.verdict != :bar)
@@ -21,7 +21,7 @@ pub fn reason_for(topic: Topic, family: [Topic], above: [Topic], context: Contex
 }
 
 // The same topic, with every match skipped but these.
-fn with_only(topic: Topic, hits: [Size]) -> Topic {
+fn with_only(topic: Topic, hits: [Int]) -> Topic {
   Topic {
     id: topic.id,
     verdict: if is_hit(topic) and not hits.has(topic.id) { :skip } else { topic.verdict },
@@ -37,8 +37,8 @@ fn reasons_in(family: [Topic], above: [Topic], context: Context) -> List<Reason?
   })
 }
 
-fn rows_for(family: [Topic], depth: Size, why: [Reason?]) -> List<Row<Entry<Size>>> {
-  var rows = List<Row<Entry<Size>>>()
+fn rows_for(family: [Topic], depth: Size, why: [Reason?]) -> List<Row<Entry<Int>>> {
+  var rows = List<Row<Entry<Int>>>()
   for run in family.chunks_by(topic => if why[topic.id] is none { -1 } else { topic.id }) {
     first = run[0]
     if why[first.id] is some(reason) {
@@ -65,10 +65,10 @@ data Model {
   context: Context,
   limit: Size?,
   fill_gaps: Bool,
-  opened: List<Size> = [],
+  opened: List<Int> = [],
 }
 
-fn Model.hits(self) -> List<Size> { @roots.flat_map(hits_in) }
+fn Model.hits(self) -> List<Int> { @roots.flat_map(hits_in) }
 
 fn Model.reasons(self) -> List<Reason?> {
   hits = @hits()
@@ -90,7 +90,7 @@ fn Model.reasons(self) -> List<Reason?> {
   why
 }
 
-fn Model.rows(self) -> List<Row<Entry<Size>>> { rows_for(@roots, 0, @reasons()) }
+fn Model.rows(self) -> List<Row<Entry<Int>>> { rows_for(@roots, 0, @reasons()) }
 
 fn Model.placeholders(self) -> List<Placeholder> {
   @rows().filter_map(row => if row.node is :hidden(run) { run } else { none })
@@ -119,16 +119,13 @@ fn Model.show_more(self, count: Size) -> Model {
   Model { ..self, limit: @hits().count(id => id <= last) }
 }
 
-fn Model.agrees(self, found: Tree<Entry<Size>>) -> Bool {
+fn Model.agrees(self, found: Tree<Entry<Int>>) -> Bool {
   found.rows == @rows() and found.total_matches() == @hits().size
 }
 
-fn Model.tree(self) -> Tree<Size> {
-  rows = topics.reading_order(@roots, 0)
-  Tree.from_rows(rows.map(row => Row { depth: row.depth, node: row.node.id }))
-}
+fn Model.tree(self) -> Tree<Int> { Tree.from_rows(topics.id_rows(@roots)) }
 
-fn Model.search(self) -> Tree<Entry<Size>> {
+fn Model.search(self) -> Tree<Entry<Int>> {
   rows = topics.reading_order(@roots, 0)
   @tree().filter(id => rows[id].node.verdict, @context, @limit, @fill_gaps)
 }
@@ -145,8 +142,13 @@ test "every tree of up to five nodes agrees with the model" {
   topics.each_tree(5, roots => { expect agrees(roots, context) })
 }
 
-test "larger trees agree with the model" (steps: List<Step>, before: Few, after: Few, below: Few) {
-  expect agrees(topics.from_steps(steps), Context { before, after, below })
+test "larger trees agree with the model" (
+  drawn: List<DrawnNode>,
+  before: Few,
+  after: Few,
+  below: Few,
+) {
+  expect agrees(topics.from_drawn(drawn), Context { before, after, below })
 }
 
 test "every tree of up to five nodes agrees with the model under a limit" {
@@ -156,24 +158,24 @@ test "every tree of up to five nodes agrees with the model under a limit" {
 }
 
 test "larger trees agree with the model under a limit" (
-  steps: List<Step>,
+  drawn: List<DrawnNode>,
   before: Few,
   after: Few,
   below: Few,
   limit: Few,
 ) {
-  expect agrees(topics.from_steps(steps), Context { before, after, below }, limit)
+  expect agrees(topics.from_drawn(drawn), Context { before, after, below }, limit)
 }
 
 test "filling gaps only changes rows that were placeholders for one node" (
-  steps: List<Step>,
+  drawn: List<DrawnNode>,
   before: Few,
   after: Few,
   below: Few,
   limit: Few?,
 ) {
   context = Context { before, after, below }
-  model = Model { roots: topics.from_steps(steps), context, limit, fill_gaps: false }
+  model = Model { roots: topics.from_drawn(drawn), context, limit, fill_gaps: false }
   plain = model.search()
   filled = Model { ..model, fill_gaps: true }.search()
   expect filled.size() == plain.size()
@@ -183,7 +185,7 @@ test "filling gaps only changes rows that were placeholders for one node" (
 }
 
 // Tries every step from this result, and goes on from each until `steps` have been taken.
-fn check_steps(model: Model, tree: Tree<Size>, found: Tree<Entry<Size>>, steps: Size) {
+fn check_steps(model: Model, tree: Tree<Int>, found: Tree<Entry<Int>>, steps: Size) {
   expect model.agrees(found)
   if steps == 0 { return }
   runs = model.placeholders()
@@ -220,9 +222,9 @@ test "any two steps agree with the model, in every tree of up to four nodes" {
 // To open, a click picks one of the placeholders by number. To go back, it picks an earlier result.
 type Click = open_all(u8) | open_first(u8, Few) | open_last(u8, Few) | more(Few) | back(u8)
 
-data Visit { model: Model, found: Tree<Entry<Size>> }
+data Visit { model: Model, found: Tree<Entry<Int>> }
 
-fn Visit.open(self, tree: Tree<Size>, pick: u8, siblings: Siblings) -> Visit {
+fn Visit.open(self, tree: Tree<Int>, pick: u8, siblings: Siblings) -> Visit {
   runs = @model.placeholders()
   if runs.is_empty() { return self }
   run = runs[Int(pick) % runs.size]
@@ -230,7 +232,7 @@ fn Visit.open(self, tree: Tree<Size>, pick: u8, siblings: Siblings) -> Visit {
 }
 
 test "any series of clicks agrees with the model, and leaves the earlier results as they were" (
-  steps: List<Step>,
+  drawn: List<DrawnNode>,
   before: Few,
   after: Few,
   below: Few,
@@ -238,7 +240,7 @@ test "any series of clicks agrees with the model, and leaves the earlier results
   clicks: List<Click>,
 ) {
   model = Model {
-    roots: topics.from_steps(steps),
+    roots: topics.from_drawn(drawn),
     context: Context { before, after, below },
     limit,
     fill_gaps: each(false, true),

@@ -2,9 +2,9 @@
 // walking the result beside the caller's own tree.
 import tree_filter { Context, Entry, Tree }
 import ./model { reason_for }
-import ./topics { Few, Step, Topic, has_hit, size_of }
+import ./topics { DrawnNode, Few, Topic, has_hit, size_of }
 
-data Branch { entry: Entry<Size>, branches: List<Branch> }
+data Branch { entry: Entry<Int>, branches: List<Branch> }
 
 fn search_nested(roots: [Topic], context: Context) -> List<Branch> {
   tree = Tree.from_nested(roots, topic => topic.subtopics)
@@ -63,10 +63,10 @@ test "every nested tree of up to five nodes keeps the rules from end to end" {
 }
 
 test "larger nested trees keep the rules from end to end" (
-  steps: List<Step>,
+  drawn: List<DrawnNode>,
   before: Few,
   after: Few,
   below: Few,
 ) {
-  check_rules(topics.from_steps(steps), Context { before, after, below })
+  check_rules(topics.from_drawn(drawn), Context { before, after, below })
 }

@@ -1,7 +1,8 @@
-// A caller's own nested type, and ways to make many trees of it. Ids count up in reading order.
+// A caller's own nested type, and ways to make many trees of it. Their ids count up in reading
+// order.
 import tree_filter { Entry, Kept, Row, Verdict }
 
-pub data Topic { id: Size, verdict: Verdict, subtopics: List<Topic> = [] }
+pub data Topic { id: Int, verdict: Verdict = :skip, subtopics: List<Topic> = [] }
 
 pub fn size_of(topic: Topic) -> Size { 1 + topic.subtopics.sum(size_of) }
 
@@ -12,7 +13,7 @@ pub fn has_hit(topic: Topic) -> Bool {
 }
 
 // The ids of the matches in this branch, in reading order.
-pub fn hits_in(topic: Topic) -> List<Size> {
+pub fn hits_in(topic: Topic) -> List<Int> {
   if topic.verdict == :bar { return [] }
   below = topic.subtopics.flat_map(hits_in)
   if is_hit(topic) { [topic.id] + below } else { below }
@@ -22,8 +23,12 @@ pub fn reading_order(family: [Topic], depth: Size) -> List<Row<Topic>> {
   family.flat_map(topic => [Row { depth, node: topic }] + reading_order(topic.subtopics, depth + 1))
 }
 
+pub fn id_rows(roots: [Topic]) -> List<Row<Int>> {
+  reading_order(roots, 0).map(row => Row { depth: row.depth, node: row.node.id })
+}
+
 // The same entry, with an id in place of the topic and all that it holds.
-pub fn by_id(entry: Entry<read Topic>) -> Entry<Size> {
+pub fn by_id(entry: Entry<read Topic>) -> Entry<Int> {
   match entry {
     :kept(kept) => :kept(Kept { node: kept.node.id, reason: kept.reason, position: kept.position })
     :hidden(run) => :hidden(run)
@@ -51,15 +56,17 @@ fn each_larger(roots: List<Topic>, deepest: Size, room: Size, visit: fn([Topic])
   }
 }
 
-// Most generated nodes are skipped, so that there are long runs between the matches.
 pub type Few = Int where 0 <= it <= 3
-pub data Step { climb: Few, is_tested: Bool, verdict: Verdict }
 
-pub fn from_steps(steps: [Step]) -> List<Topic> {
+// A generated node, which is `climb` levels higher than a child of the one before it would be. Most
+// are skipped, so that there are long runs between the matches.
+pub data DrawnNode { climb: Few, is_tested: Bool, verdict: Verdict }
+
+pub fn from_drawn(drawn: [DrawnNode]) -> List<Topic> {
   var roots = List<Topic>(), deepest: Size = 0
-  for id, step in steps {
-    depth: Size = max(deepest - step.climb, 0)
-    add(edit roots, depth, Topic { id, verdict: if step.is_tested { step.verdict } else { :skip } })
+  for id, node in drawn {
+    depth: Size = max(deepest - node.climb, 0)
+    add(edit roots, depth, Topic { id, verdict: if node.is_tested { node.verdict } else { :skip } })
     deepest = depth + 1
   }
 

@@ -1,6 +1,6 @@
+// Making a tree from rows, nested nodes or links, and nesting it again.
 import tree_filter { Cycle, NoParent, Row, Tree }
-
-data Topic { id: Int, subtopics: List<Topic> = [] }
+import ./topics { Topic, id_rows }
 
 fn rows_at(depths: [Size]) -> List<Row<Int>> { depths.map(depth => Row { depth, node: 0 }) }
 
@@ -12,23 +12,20 @@ test "rows may climb by several levels, but only descend by one" {
   expect "{NoParent { position: 3 }}" == "row 3 skips a level, so it has no parent"
 }
 
-fn reading_order(topics: [Topic], depth: Size) -> List<Row<Int>> {
-  topics.flat_map(
-    topic => [Row { depth, node: topic.id }] + reading_order(topic.subtopics, depth + 1)
-  )
+test "nested nodes are listed in reading order" (roots: List<Topic>) {
+  tree = Tree.from_nested(roots, topic => topic.subtopics)
+  expect tree.rows.map(row => Row { depth: row.depth, node: row.node.id }) == id_rows(roots)
 }
 
-test "nested nodes are listed in reading order" (topics: List<Topic>) {
-  tree = Tree.from_nested(topics, topic => topic.subtopics)
-  expect tree.rows.map(row => Row { depth: row.depth, node: row.node.id })
-    == reading_order(topics, 0)
-}
+test "nested nodes can be rebuilt as they were" (roots: List<Topic>) {
+  tree = Tree.from_nested(roots, topic => topic.subtopics)
+  rebuilt: List<Topic> = tree.to_nested((topic, take subtopics) => Topic {
+    id: topic.id,
+    verdict: topic.verdict,
+    subtopics,
+  })
 
-test "nested nodes can be rebuilt as they were" (topics: List<Topic>) {
-  tree = Tree.from_nested(topics, topic => topic.subtopics)
-  rebuilt: List<Topic> =
-    tree.to_nested((topic, take subtopics) => Topic { id: topic.id, subtopics })
-  expect rebuilt == topics
+  expect rebuilt == roots
 }
 
 unique type Ticket { number: Int, parts: List<Ticket> }
@@ -64,7 +61,7 @@ test "links give the same tree as nesting, unless they loop" (
     expect Tree.from_links(ids, id => linked_from(id, links)) fails Cycle { .. }
   } else {
     tree = Tree.from_links(ids, id => linked_from(id, links))
-    expect tree.rows == reading_order(ids.map(root => expanded(root, links)), 0)
+    expect tree.rows == id_rows(ids.map(root => expanded(root, links)))
   }
 }
 
@@ -91,10 +88,10 @@ test "a failure to list the children reaches the caller" {
 }
 
 // The proofs don't cover a closure that changes something, as these do.
-test "each node is asked for its children once, and is built once" (topics: List<Topic>) {
-  ids = reading_order(topics, 0).map(row => row.node)
+test "each node is asked for its children once, and is built once" (roots: List<Topic>) {
+  ids = id_rows(roots).map(row => row.node)
   var asked = List<Int>(), built = List<Int>()
-  tree = Tree.from_nested(topics, topic => {
+  tree = Tree.from_nested(roots, topic => {
     asked.push(topic.id)
     topic.subtopics
   })
@@ -105,7 +102,7 @@ test "each node is asked for its children once, and is built once" (topics: List
   })
 
   expect asked == ids and built == ids.reversed()
-  expect tickets.map(ticket => ticket.number) == topics.map(topic => topic.id)
+  expect tickets.map(ticket => ticket.number) == roots.map(topic => topic.id)
 }
 
 // If the walk missed a cycle, it would never end. This turns that into a failure.
@@ -130,7 +127,7 @@ test "every way to link three ids is either walked to its end or refused" {
   }
 
   expect not has_path(0, 4, links)
-  expect rows == reading_order([expanded(0, links)], 0)
+  expect rows == id_rows([expanded(0, links)])
 }
 
 type Length = Int where 0 <= it <= 300
