@@ -44,6 +44,11 @@ fn all_matches(count: Size, position: Size) -> Placeholder {
   Placeholder { siblings: count, nodes: count, matches: count, openable: count, position }
 }
 
+test "a limit doesn't bound the rows" {
+  tree = Tree.from_rows(List.filled_by(size + 1, id => Row { depth: min(id, 1), node: id }))
+  expect tree.filter(_ => :keep_branch, limit: 1).size() == size + 1
+}
+
 test "a very deep tree is opened at its far end" {
   tree = Tree.from_rows(List.filled_by(size, id => Row { depth: id, node: id }))
   found = tree.filter(id => if id >= size - 5 { :keep } else { :skip }, limit: 0)

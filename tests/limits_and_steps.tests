@@ -1,6 +1,6 @@
-// Limits, counts, opening and showing more, on one small catalog.
+// Limits, and the two steps: opening and showing more.
 import tree_filter { Context, Entry, NoPlaceholder, OtherTree, Row, Siblings, Tree, Verdict }
-import ./outlines { from_outline }
+import ./outlines { from_outline, written }
 
 fn shop() -> Tree<Text> {
   from_outline(
@@ -26,9 +26,10 @@ fn search(limit: Size? = none, context: Context = Context {}) -> Tree<Entry<Text
   found
 }
 
-fn written(found: Tree<Entry<Text>>) -> Text {
+// Writes a result from the shop, whose total never changes.
+fn page(found: Tree<Entry<Text>>) -> Text {
   expect found.total_matches() == 3
-  outlines.written(found)
+  written(found)
 }
 
 const first_match = "Drinks ancestor; .[1 1 0 1 @1]; .Green tea matched; "
@@ -37,7 +38,7 @@ const tea_sets = ".Tea sets matched; ..Cup in_branch; ..Pot in_branch; [1 2 0 0 
 const kitchen = "Kitchen ancestor; .[1 1 0 1 @8]; " + tea_sets
 
 test "a placeholder counts the siblings that aren't barred, and no barred node is a match" {
-  expect written(search()) == two_matches + kitchen
+  expect page(search()) == two_matches + kitchen
 }
 
 test "a tree that isn't a result has no matches" { expect shop().total_matches() == 0 }
@@ -45,18 +46,18 @@ test "a tree that isn't a result has no matches" { expect shop().total_matches()
 const most: Size = 1 << 56
 
 test "a limit that takes in every match changes nothing" {
-  expect written(search(each(3, 4, most))) == two_matches + kitchen
+  expect page(search(each(3, 4, most))) == two_matches + kitchen
 }
 
 test "only the first matches are shown, and the rest are counted" {
-  expect written(search(0)) == "[3 14 3 2 @0]"
-  expect written(search(1)) == first_match + ".[3 4 1 2 @3]; [2 7 1 1 @7]"
+  expect page(search(0)) == "[3 14 3 2 @0]"
+  expect page(search(1)) == first_match + ".[3 4 1 2 @3]; [2 7 1 1 @7]"
 }
 
 const beside_first = first_match + ".[1 2 0 0 @3]; .Water sibling; .Black tea matched; "
 
 test "a match past the limit is marked as one where it's context" {
-  expect written(search(1, Context { after: 2 })) == beside_first + "[2 7 1 1 @7]"
+  expect page(search(1, Context { after: 2 })) == beside_first + "[2 7 1 1 @7]"
 }
 
 test "a position at which no placeholder starts is refused" {
@@ -68,15 +69,15 @@ test "a position at which no placeholder starts is refused" {
 
 test "the first or the last siblings are opened, and a barred one doesn't count" {
   found = search(1)
-  expect written(shop().open(found, 3, :first(1)))
+  expect page(shop().open(found, 3, :first(1)))
     == first_match + ".[1 2 0 0 @3]; .Water opened; .[1 1 1 1 @6]; [2 7 1 1 @7]"
-  expect written(shop().open(found, 3, :last(1))) == two_matches + "[2 7 1 1 @7]"
+  expect page(shop().open(found, 3, :last(1))) == two_matches + "[2 7 1 1 @7]"
   expect found == search(1)
 }
 
 test "asking for too many siblings opens them all, and asking for none changes nothing" {
   found = search(1)
-  expect written(shop().open(found, 3, each(Siblings.all, :first(3), :first(most), :last(most))))
+  expect page(shop().open(found, 3, each(Siblings.all, :first(3), :first(most), :last(most))))
     == first_match + ".[1 2 0 0 @3]; .Water opened; .Black tea matched; [2 7 1 1 @7]"
   expect shop().open(found, 3, each(Siblings.first(0), :last(0))) == found
 }
@@ -86,15 +87,14 @@ const open_kitchen =
 
 test "an opened node brings nothing with it, and its children can be opened in turn" {
   once = shop().open(search(1), 7)
-  expect written(once)
-    == first_match + ".[3 4 1 2 @3]; Kitchen opened; .[2 4 1 2 @8]; [1 2 0 0 @12]"
+  expect page(once) == first_match + ".[3 4 1 2 @3]; Kitchen opened; .[2 4 1 2 @8]; [1 2 0 0 @12]"
   twice = shop().open(once, 8)
-  expect written(twice) == first_match + ".[3 4 1 2 @3]; " + open_kitchen
+  expect page(twice) == first_match + ".[3 4 1 2 @3]; " + open_kitchen
   expect shop().open(twice, 12) == twice
 }
 
 test "asking for every hidden match, or for more, gives the answer with no limit" {
-  expect written(shop().show_more(search(0), each(3, 4, most))) == two_matches + kitchen
+  expect page(shop().show_more(search(0), each(3, 4, most))) == two_matches + kitchen
 }
 
 test "asking for no more changes nothing" {
@@ -103,20 +103,28 @@ test "asking for no more changes nothing" {
 }
 
 test "a match that's shown already doesn't count as one more" {
-  expect written(shop().show_more(search(1, Context { after: 2 }), 1)) == beside_first + kitchen
+  expect page(shop().show_more(search(1, Context { after: 2 }), 1)) == beside_first + kitchen
+}
+
+test "asking for one more match can show several more" {
+  tree = from_outline("a; b; c; d; e; f")
+  found = tree.filter(_ => :keep, Context { after: 1 }, limit: 1)
+  expect written(found) == "a matched; b matched; [4 4 4 4 @2]"
+  expect written(tree.show_more(found, 1))
+    == "a matched; b matched; c matched; d matched; [2 2 2 2 @4]"
 }
 
 test "what was opened stays open, and takes an earlier reason if it gains one" {
   found = shop().open(shop().open(search(1), 7), 8)
-  expect written(shop().show_more(found, 1)) == two_matches + open_kitchen
-  expect written(shop().show_more(found, 2))
+  expect page(shop().show_more(found, 1)) == two_matches + open_kitchen
+  expect page(shop().show_more(found, 2))
     == two_matches + "Kitchen ancestor; .Pans opened; " + tea_sets
 }
 
 test "with no match hidden, asking for one more still lifts the limit" {
   found = shop().show_more(shop().open(shop().open(search(1), 7), 8), 1)
   expect shop().show_more(found, 0) == found
-  expect written(shop().show_more(found, 1))
+  expect page(shop().show_more(found, 1))
     == two_matches + "Kitchen ancestor; .Pans opened; " + tea_sets
 }
 
