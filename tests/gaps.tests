@@ -93,3 +93,39 @@ test "a filler takes an earlier reason if it gains one" {
   expect tree.show_more(opened, 0) == opened
   expect written(tree.show_more(opened, 1)) == "Green tea matched; Cup sibling; Black tea matched"
 }
+
+test "a barred id fills no gap under either of its parents, even in a kept branch" {
+  links: List<List<Int>> = [[1, 2], [3], [3], []]
+  tree = Tree.from_links([0], id => links[id])
+  found = tree.filter(
+    id => match id {
+      0 => :keep_branch
+      3 => :bar
+      else => :skip
+    },
+    fill_gaps: true,
+  )
+
+  expect written(found) == "0 matched; .1 in_branch; ..[1 1 0 0 @2]; .2 in_branch; ..[1 1 0 0 @4]"
+  expect tree.open(found, 2).rows == found.rows
+}
+
+// Writes the roots, each with its children in brackets.
+fn bracketed(found: Tree<Entry<Text>>) -> Text {
+  roots: List<Text> = found.to_nested((entry, take children) => {
+    :kept(kept) = entry else return "hidden"
+    "{kept.node} {kept.reason}" + if children.is_empty() { "" } else { " ({children.join(", ")})" }
+  })
+
+  roots.join(", ")
+}
+
+test "a result is nested with all that was opened and filled" {
+  tree = from_outline("Drinks; .Cocoa; .green tea; Kitchen; .Pans; ..Wok; .teapot")
+  once = tree.open(tree.filter(verdict, limit: 1, fill_gaps: true), 3)
+  expect written(once)
+    == "Drinks ancestor; .Cocoa filler; .green tea matched; Kitchen opened; .[2 3 1 2 @4]"
+  expect bracketed(tree.open(once, 4, :first(1)))
+    == "Drinks ancestor (Cocoa filler, green tea matched), "
+      + "Kitchen opened (Pans opened (Wok filler), teapot matched)"
+}

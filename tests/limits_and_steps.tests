@@ -1,5 +1,7 @@
 // Limits, and the two steps: opening and showing more.
-import tree_filter { Context, Entry, NoPlaceholder, OtherTree, Row, Siblings, Tree, Verdict }
+import tree_filter {
+  Context, Entry, Kept, NoPlaceholder, OtherTree, Placeholder, Reason, Row, Siblings, Tree, Verdict,
+}
 import ./outlines { from_outline, written }
 
 fn shop() -> Tree<Text> {
@@ -9,7 +11,7 @@ fn shop() -> Tree<Text> {
   )
 }
 
-fn verdict(name: Str) -> Verdict {
+fn verdict(name: Text) -> Verdict {
   if name is "Staff only" | "Drafts" { return :bar }
   if name == "Tea sets" { return :keep_branch }
   if name.lower_ascii().contains("tea") { :keep } else { :skip }
@@ -136,6 +138,60 @@ test "a result is refused by a tree of another shape, and so are rows that no se
   expect flat.show_more(found, 0) fails OtherTree {}
   expect shorter.open(found, 3) fails OtherTree {}
   expect shop().open(Tree.from_rows(found.rows), 3) fails OtherTree {}
+}
+
+test "an id that's listed twice is a match in each place" {
+  links: List<List<Int>> = [[1, 1], [2], []]
+  tree = Tree.from_links([0], id => links[id])
+  found = tree.filter(id => if id == 2 { :keep } else { :skip }, limit: 1)
+  expect found.total_matches() == 2
+  expect written(found) == "0 ancestor; .1 ancestor; ..2 matched; .[1 2 1 1 @3]"
+  expect written(tree.show_more(found, 1))
+    == "0 ancestor; .1 ancestor; ..2 matched; .1 ancestor; ..2 matched"
+}
+
+test "results with equal rows are only equal if they have the same limit" {
+  tree = from_outline("tea; Cup; Pot")
+  unlimited = tree.filter(verdict)
+  limited = tree.filter(verdict, limit: 1)
+  expect written(unlimited) == "tea matched; [2 2 0 2 @1]"
+  expect limited.rows == unlimited.rows and limited != unlimited
+  expect tree.show_more(limited, 1) == unlimited
+}
+
+test "other nodes in the same shape aren't refused, and get the old nodes' reasons" {
+  found = from_outline("tea; Cup; Pot").filter(verdict)
+  opened = from_outline("Assam; Mug; teapot").open(found, 1)
+  expect written(opened) == "Assam matched; Mug opened; teapot opened"
+  expect opened.total_matches() == 1
+}
+
+test "a result can itself be searched, and then opened" {
+  first = from_outline("green tea; Cup; Pot; black tea").filter(verdict)
+  expect written(first) == "green tea matched; [2 2 0 2 @1]; black tea matched"
+
+  second = first.filter(entry => {
+    if entry is :kept(kept) and kept.node == "black tea" { :keep } else { :skip }
+  })
+
+  before = Placeholder { siblings: 2, nodes: 2, matches: 0, openable: 2, position: 0 }
+  expect second.total_matches() == 1
+  expect second.rows == [Row { depth: 0, node: :hidden(before) }, kept_row(first, 2, :matched)]
+  expect first.open(second, 0).rows
+    == [kept_row(first, 0, :opened), kept_row(first, 1, :opened), kept_row(first, 2, :matched)]
+}
+
+// The row that shows this entry of a result, when that result is searched.
+fn kept_row(found: Tree<Entry<Text>>, position: Size, reason: Reason) -> Row<Entry<Entry<Text>>> {
+  Row { depth: 0, node: :kept(Kept { node: found.rows[position].node, reason, position }) }
+}
+
+test "an empty tree has nothing more to show, and nothing to open" {
+  tree = from_outline("")
+  found = tree.filter(verdict, limit: 0)
+  expect found.size() == 0 and found.total_matches() == 0
+  expect tree.show_more(found, 5).size() == 0
+  expect tree.open(found, 0) fails NoPlaceholder { position: 0 }
 }
 
 test "the failures say what's wrong" {

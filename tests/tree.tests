@@ -76,6 +76,11 @@ test "a cycle is reported by an id that's on it" {
   expect Tree.from_links([0], id => linked_from(id, links)) fails Cycle { id: 1 }
 }
 
+test "a root that links to itself is a cycle" {
+  expect Tree.from_links([7], _ => [7]) fails Cycle { id: 7 }
+  expect "{Cycle { id: 7 }}" == "a node is its own ancestor, so the links don't form a tree"
+}
+
 data Unreadable { folder: Text }
 
 fn list_folder(folder: Str) -> List<Text> {
