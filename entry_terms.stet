@@ -84,8 +84,8 @@ internal spec fn is_selected<Node>(row: Row<Entry<Node>>, selected: Selection) -
     :kept(kept) => selected.why[kept.position] == kept.reason
     :hidden(run) => {
       (every at in run.position..end { selected.why[at] is none })
-        and run.matches == hits_in(selected.verdicts.value, run.position, end)
-        and run.openable == allowed_at(
+        and run.matches == count_matches(selected.verdicts.value, run.position, end)
+        and run.openable == count_openable(
           selected.depths.value, selected.verdicts.value, row.depth, run.position, end,
         )
     }

@@ -5,7 +5,7 @@ part proofs/proved, proofs/search, proofs/gaps
 
 import ./selection { Selection }
 import ./terms {
-  is_above, is_gap, is_hit, is_in_branch, is_run_start, limited_reason, search_marks,
+  is_above, is_gap, is_match_at, is_in_branch, is_run_start, limited_reason, search_marks,
 }
 import ./tree_filter {
   Context, Entry, Placeholder, Reason, Row, Siblings, Tree, Verdict, children_in, covers, family,
@@ -210,7 +210,7 @@ pub fn browse(
   prove found.selection is some(own) and every at, mark in own.why {
     if mark is some(reason) {
       own.verdicts[at] != :bar
-        and (reason == :matched) == is_hit(own.verdicts.value, at)
+        and (reason == :matched) == is_match_at(own.verdicts.value, at)
         and (fill_gaps or reason != :filler)
     }
   }

@@ -4,7 +4,8 @@
 part proofs/reasons
 
 import ./terms {
-  allowed_at, are_near, bars_whole_branches, includes_ancestors, is_above, is_hit, true_reason,
+  count_openable, are_near, bars_whole_branches, includes_ancestors, is_above, is_match_at,
+  true_reason,
 }
 
 // What the caller's test says about a node.
@@ -98,8 +99,8 @@ fn descendants_of(chosen: [Bool], depths: [Size], levels: Size?) -> List<Bool> {
     }
   }
 
-  // `open` has the positions of the current node's chosen ancestors, with the nearest last.
-  var marks = List<Bool>(), open = List<Size>()
+  // `chain` has the positions of the current node's chosen ancestors, with the nearest last.
+  var marks = List<Bool>(), chain = List<Size>()
   for at, depth in depths {
     // The marks so far are right.
     invariant every done in 0..at {
@@ -110,20 +111,20 @@ fn descendants_of(chosen: [Bool], depths: [Size], levels: Size?) -> List<Bool> {
       }
     }
 
-    // Each branch in `open` reaches this far, and is inside the one before it.
-    invariant is_chain(open, chosen, depths, at)
+    // Each branch in `chain` reaches this far, and is inside the one before it.
+    invariant is_chain(chain, chosen, depths, at)
 
-    while open.last() is some(top) and depths[top] >= depth {
-      invariant is_chain(open, chosen, depths, at)
+    while chain.last() is some(top) and depths[top] >= depth {
+      invariant is_chain(chain, chosen, depths, at)
       invariant every high in 0..at {
-        if chosen[high] and is_above(depths, high, at) { open.has(high) }
+        if chosen[high] and is_above(depths, high, at) { chain.has(high) }
       }
 
-      open.pop()
+      chain.pop()
     }
 
-    marks.push(open.last() is some(nearest) and is_within(depth - depths[nearest], levels))
-    if chosen[at] { open.push(at) }
+    marks.push(chain.last() is some(nearest) and is_within(depth - depths[nearest], levels))
+    if chosen[at] { chain.push(at) }
   }
 
   marks
@@ -133,14 +134,14 @@ fn is_within(distance: Int, limit: Size?) -> Bool {
   if limit is some(most) { distance <= most } else { true }
 }
 
-// Marks the nodes that follow a match among their siblings, with fewer than `count` siblings in
-// between that aren't barred.
+// Marks the nodes that follow a match among their siblings, with fewer than `count` openable
+// siblings in between.
 fn siblings_after(depths: [Size], verdicts: [Verdict], count: Size) -> List<Bool> {
   require depths.size == verdicts.size
   claim result.size == depths.size
   claim every at in 0..depths.size {
-    result[at] == any hit in 0..at {
-      is_hit(verdicts, hit) and are_near(depths, verdicts, hit, at, count)
+    result[at] == any source in 0..at {
+      is_match_at(verdicts, source) and are_near(depths, verdicts, source, at, count)
     }
   }
 
@@ -150,17 +151,18 @@ fn siblings_after(depths: [Size], verdicts: [Verdict], count: Size) -> List<Bool
     // Each count is what's left of some match's places, and no match has more left.
     invariant every level in 0..places.size {
       places[level] <= count
-        and (places[level] == 0 or any hit in 0..at {
-          is_open(depths, verdicts, hit, at)
-            and depths[hit] == level
-            and places[level] == count - allowed_at(depths, verdicts, level, hit + 1, at)
+        and (places[level] == 0 or any source in 0..at {
+          may_have_sibling(depths, verdicts, source, at)
+            and depths[source] == level
+            and places[level] == count - count_openable(depths, verdicts, level, source + 1, at)
         })
     }
 
-    invariant every hit in 0..at {
-      if is_open(depths, verdicts, hit, at) {
-        depths[hit] < places.size
-          and places[depths[hit]] >= count - allowed_at(depths, verdicts, depths[hit], hit + 1, at)
+    invariant every source in 0..at {
+      if may_have_sibling(depths, verdicts, source, at) {
+        depths[source] < places.size
+          and places[depths[source]]
+            >= count - count_openable(depths, verdicts, depths[source], source + 1, at)
       }
     }
 
@@ -183,18 +185,18 @@ fn siblings_before(depths: [Size], verdicts: [Verdict], count: Size) -> List<Boo
   require depths.size == verdicts.size
   claim result.size == depths.size
   claim every at in 0..depths.size {
-    result[at] == any hit in at + 1..depths.size {
-      is_hit(verdicts, hit) and are_near(depths, verdicts, at, hit, count)
+    result[at] == any source in at + 1..depths.size {
+      is_match_at(verdicts, source) and are_near(depths, verdicts, at, source, count)
     }
   }
 
   marks = siblings_after(depths.reversed(), verdicts.reversed(), count)
   prove every at in 0..depths.size {
-    marks[depths.size - 1 - at] == any hit in at + 1..depths.size {
-      is_hit(verdicts, hit) and are_near(depths, verdicts, at, hit, count)
+    marks[depths.size - 1 - at] == any source in at + 1..depths.size {
+      is_match_at(verdicts, source) and are_near(depths, verdicts, at, source, count)
     }
   } by {
-    hits_mirror(depths, verdicts, depths.reversed(), verdicts.reversed(), at, count)
+    matches_mirror(depths, verdicts, depths.reversed(), verdicts.reversed(), at, count)
   }
 
   marks.reversed()

@@ -5,9 +5,9 @@ part proofs/selection
 
 import ./reasons { Context, Reason, Verdict, is_match }
 import ./terms {
-  allowed_at, are_near, bars_whole_branches, filled, gap_reason, hidden_hits, hits_in,
-  includes_ancestors, is_above, is_gap, is_hit, is_past, is_picked, is_raised, is_run_start,
-  is_true_mark, limited_reason, opened_reason, run_end, up_to,
+  count_openable, are_near, bars_whole_branches, filled, gap_reason, count_hidden_matches,
+  count_matches, includes_ancestors, is_above, is_gap, is_match_at, is_past, is_picked, is_raised,
+  is_run_start, is_true_mark, limited_reason, opened_reason, run_end, up_to,
 }
 
 // Each list has an item for every node of the original tree. The results that come from one search
@@ -21,7 +21,7 @@ pub type Selection {
   pub readonly fill_gaps: Bool,
   pub readonly why: List<Reason?>,  // It's none for a node that's hidden.
 } where depths.size == why.size and verdicts.size == why.size
-  claim @total == hits_in(@verdicts.value, 0, @why.size)
+  claim @total == count_matches(@verdicts.value, 0, @why.size)
   claim bars_whole_branches(@depths.value, @verdicts.value)
   claim includes_ancestors(@depths.value, @why)
   claim every at, mark in @why {
@@ -102,9 +102,9 @@ pub fn Selection.open(self, position: Int, siblings: Siblings) -> Selection fail
   spec depth = @depths[position]
   spec end = run_end(@depths.value, @why, depth, position)
   prove every at in position..end {
-    allowed_at(@depths.value, @verdicts.value, depth, position, end)
-      == allowed_at(@depths.value, @verdicts.value, depth, position, at + 1)
-        + allowed_at(@depths.value, @verdicts.value, depth, at + 1, end)
+    count_openable(@depths.value, @verdicts.value, depth, position, end)
+      == count_openable(@depths.value, @verdicts.value, depth, position, at + 1)
+        + count_openable(@depths.value, @verdicts.value, depth, at + 1, end)
   }
 
   var why = @why
@@ -145,7 +145,7 @@ fn Selection.openable_from(self, position: Size) -> List<Size> {
   claim result.all(at => at < @why.size)
 
   spec end = run_end(@depths.value, @why, @depths[position], position)
-  claim lists_allowed(result, @depths.value, @verdicts.value, position, end)
+  claim lists_openable(result, @depths.value, @verdicts.value, position, end)
 
   depth = @depths[position]
   var openable = List<Size>(), at = position
@@ -193,7 +193,7 @@ fn Selection.raised_limit(self, count: Size) -> Size? {
   if count == 0 { return @limit }
   var matches: Size = 0, hidden: Size = 0
   for at, verdict in @verdicts {
-    invariant hidden == hidden_hits(@verdicts.value, @why, at) and hidden < count
+    invariant hidden == count_hidden_matches(@verdicts.value, @why, at) and hidden < count
 
     if is_match(verdict) {
       matches += 1
@@ -271,7 +271,7 @@ fn within_limit(verdicts: [Verdict], limit: Size?) -> List<Verdict> {
   var limited = copy verdicts, earlier: Size = 0
   most = limit else return limited
   for at, verdict in verdicts {
-    invariant earlier == hits_in(verdicts, 0, at)
+    invariant earlier == count_matches(verdicts, 0, at)
 
     if is_match(verdict) {
       if earlier >= most { limited[at] = :skip }

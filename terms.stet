@@ -22,8 +22,8 @@ pub spec fn are_siblings(depths: [Size], first: Int, second: Int) -> Bool {
     and every k in first + 1..second { depths[k] >= depths[first] }
 }
 
-// How many nodes in start..end are at this depth, and aren't barred.
-pub spec fn allowed_at(
+// How many nodes in start..end are at this depth, and are openable, which is to say not barred.
+pub spec fn count_openable(
   depths: [Size],
   verdicts: [Verdict],
   depth: Int,
@@ -34,11 +34,11 @@ pub spec fn allowed_at(
   claim result >= 0
 
   if end <= start { return 0 }
-  is_allowed = depths.get(end - 1) is some(own) and own == depth and verdicts.get(end - 1) != :bar
-  allowed_at(depths, verdicts, depth, start, end - 1) + if is_allowed { 1 } else { 0 }
+  is_openable = depths.get(end - 1) is some(own) and own == depth and verdicts.get(end - 1) != :bar
+  count_openable(depths, verdicts, depth, start, end - 1) + if is_openable { 1 } else { 0 }
 }
 
-// Whether they're siblings, with fewer than `count` others between them that aren't barred.
+// Whether they're siblings, with fewer than `count` openable ones between them.
 pub spec fn are_near(
   depths: [Size],
   verdicts: [Verdict],
@@ -47,57 +47,61 @@ pub spec fn are_near(
   count: Int,
 ) -> Bool {
   are_siblings(depths, first, second)
-    and allowed_at(depths, verdicts, depths[first], first + 1, second) < count
+    and count_openable(depths, verdicts, depths[first], first + 1, second) < count
 }
 
-pub spec fn is_hit(verdicts: [Verdict], at: Int) -> Bool {
+pub spec fn is_match_at(verdicts: [Verdict], at: Int) -> Bool {
   0 <= at < verdicts.size and (verdicts[at] == :keep or verdicts[at] == :keep_branch)
 }
 
-// What each Reason means, and which one wins.
+// What each Reason means, and which one wins. A `source` is the match that gives a node its reason.
 pub spec fn true_reason(depths: [Size], verdicts: [Verdict], context: Context, at: Int) -> Reason? {
   require 0 <= at < depths.size, depths.size == verdicts.size
 
   if verdicts[at] == :bar { return none }
-  if is_hit(verdicts, at) { return :matched }
-  if any hit in at + 1..depths.size { is_hit(verdicts, hit) and is_above(depths, at, hit) } {
+  if is_match_at(verdicts, at) { return :matched }
+  if any source in at + 1..depths.size {
+    is_match_at(verdicts, source) and is_above(depths, at, source)
+  } {
     return :ancestor
   }
 
-  if any hit in 0..at { verdicts[hit] == :keep_branch and is_above(depths, hit, at) } {
+  if any source in 0..at {
+    verdicts[source] == :keep_branch and is_above(depths, source, at)
+  } {
     return :in_branch
   }
 
-  is_below = any hit in 0..at {
-    is_hit(verdicts, hit)
-      and is_above(depths, hit, at)
-      and depths[at] - depths[hit] <= context.below
+  is_below = any source in 0..at {
+    is_match_at(verdicts, source)
+      and is_above(depths, source, at)
+      and depths[at] - depths[source] <= context.below
   }
 
   if is_below { return :descendant }
-  is_before = any hit in at + 1..depths.size {
-    is_hit(verdicts, hit) and are_near(depths, verdicts, at, hit, context.before)
+  is_before = any source in at + 1..depths.size {
+    is_match_at(verdicts, source) and are_near(depths, verdicts, at, source, context.before)
   }
 
-  is_after = any hit in 0..at {
-    is_hit(verdicts, hit) and are_near(depths, verdicts, hit, at, context.after)
+  is_after = any source in 0..at {
+    is_match_at(verdicts, source) and are_near(depths, verdicts, source, at, context.after)
   }
 
   if is_before or is_after { :sibling } else { none }
 }
 
 // How many matches there are in start..end.
-pub spec fn hits_in(verdicts: [Verdict], start: Int, end: Int) -> Int {
+pub spec fn count_matches(verdicts: [Verdict], start: Int, end: Int) -> Int {
   decreases max(end - start, 0)
   claim 0 <= result <= max(end - start, 0)
 
   if end <= start { return 0 }
-  hits_in(verdicts, start, end - 1) + if is_hit(verdicts, end - 1) { 1 } else { 0 }
+  count_matches(verdicts, start, end - 1) + if is_match_at(verdicts, end - 1) { 1 } else { 0 }
 }
 
 // Whether the matches before this position have used up the limit.
 pub spec fn is_past(verdicts: [Verdict], limit: Size?, at: Int) -> Bool {
-  limit is some(most) and hits_in(verdicts, 0, at) >= most
+  limit is some(most) and count_matches(verdicts, 0, at) >= most
 }
 
 // The same verdicts, but with :skip for each match that's past the limit.
@@ -105,7 +109,11 @@ pub spec fn up_to(verdicts: [Verdict], limit: Size?) -> [Verdict] {
   claim result.size == verdicts.size
 
   range_list(0, verdicts.size).map(at => {
-    if is_hit(verdicts, at) and is_past(verdicts, limit, at) { Verdict.skip } else { verdicts[at] }
+    if is_match_at(verdicts, at) and is_past(verdicts, limit, at) {
+      Verdict.skip
+    } else {
+      verdicts[at]
+    }
   })
 }
 
@@ -120,7 +128,7 @@ pub spec fn limited_reason(
   require 0 <= at < depths.size, depths.size == verdicts.size
 
   reason = true_reason(depths, up_to(verdicts, limit), context, at)
-  if reason is not none and is_hit(verdicts, at) { :matched } else { reason }
+  if reason is not none and is_match_at(verdicts, at) { :matched } else { reason }
 }
 
 // Everything below a barred node is barred.
@@ -147,11 +155,11 @@ pub spec fn is_under_bar(depths: [Size], verdicts: [Verdict], at: Int) -> Bool {
 }
 
 pub spec fn opened_reason(verdicts: [Verdict], at: Int) -> Reason {
-  if is_hit(verdicts, at) { :matched } else { :opened }
+  if is_match_at(verdicts, at) { :matched } else { :opened }
 }
 
 pub spec fn gap_reason(verdicts: [Verdict], at: Int) -> Reason {
-  if is_hit(verdicts, at) { :matched } else { :filler }
+  if is_match_at(verdicts, at) { :matched } else { :filler }
 }
 
 // A node has the reason that a search with this limit gives it. If that gives it none, it's hidden,
@@ -256,20 +264,20 @@ pub spec fn is_picked(
     and verdicts.get(at) != :bar
     and match siblings {
       :all => true
-      :first(count) => allowed_at(depths, verdicts, depths[start], start, at) < count
-      :last(count) => allowed_at(depths, verdicts, depths[start], at + 1, end) < count
+      :first(count) => count_openable(depths, verdicts, depths[start], start, at) < count
+      :last(count) => count_openable(depths, verdicts, depths[start], at + 1, end) < count
     }
 }
 
 // How many of the matches before `end` are hidden.
-pub spec fn hidden_hits(verdicts: [Verdict], why: [Reason?], end: Int) -> Int {
+pub spec fn count_hidden_matches(verdicts: [Verdict], why: [Reason?], end: Int) -> Int {
   require end <= why.size
   decreases max(end, 0)
   claim result >= 0
 
   if end <= 0 { return 0 }
-  is_hidden = is_hit(verdicts, end - 1) and why[end - 1] is none
-  hidden_hits(verdicts, why, end - 1) + if is_hidden { 1 } else { 0 }
+  is_hidden = is_match_at(verdicts, end - 1) and why[end - 1] is none
+  count_hidden_matches(verdicts, why, end - 1) + if is_hidden { 1 } else { 0 }
 }
 
 // Whether `limit` is what asking for `count` more matches should make of the `earlier` one.
@@ -281,11 +289,11 @@ pub spec fn is_raised(
   count: Size,
 ) -> Bool {
   if count == 0 { return limit == earlier }
-  most = limit else return hidden_hits(verdicts, why, why.size) < count
+  most = limit else return count_hidden_matches(verdicts, why, why.size) < count
   any last in 0..why.size {
-    is_hit(verdicts, last)
+    is_match_at(verdicts, last)
       and why[last] is none
-      and hidden_hits(verdicts, why, last + 1) == count
-      and hits_in(verdicts, 0, last + 1) == most
+      and count_hidden_matches(verdicts, why, last + 1) == count
+      and count_matches(verdicts, 0, last + 1) == most
   }
 }

@@ -10,9 +10,9 @@ part tree, tree_terms, entry_terms, proofs/tree, proofs/entries
 import ./reasons { is_match }
 import ./selection { Selection }
 import ./terms {
-  allowed_at, filled, hits_in, includes_ancestors, is_above, is_gap, is_hit, is_in_branch, is_past,
-  is_picked, is_raised, is_run_start, is_under_bar, limited_reason, opened_reason, run_end,
-  search_marks,
+  count_openable, filled, count_matches, includes_ancestors, is_above, is_gap, is_match_at,
+  is_in_branch, is_past, is_picked, is_raised, is_run_start, is_under_bar, limited_reason,
+  opened_reason, run_end, search_marks,
 }
 
 pub type Verdict = reasons.Verdict
@@ -139,7 +139,7 @@ pub fn Tree.filter<Node: Copy, E>(
 
   // No match is lost, whatever the limit.
   claim if succeeds {
-    result.total_matches() == hits_in(@verdicts(test), 0, @rows.size)
+    result.total_matches() == count_matches(@verdicts(test), 0, @rows.size)
   }
 
   claim if succeeds {
@@ -326,7 +326,7 @@ fn Tree.cut<Node: Copy>(self, take selection: Selection) -> Tree<Entry<Node>> {
     // The rows so far stand for exactly the nodes that have been passed.
     invariant covers(rows, position) and rows.sum(row => span(row.node)) == position
     invariant rows.sum(row => matches_in(row.node))
-      == hits_in(selection.verdicts.value, 0, position)
+      == count_matches(selection.verdicts.value, 0, position)
     invariant every row in rows {
       is_faithful(row, @rows, selection.depths.value) and is_selected(row, selection)
     }
@@ -346,7 +346,7 @@ fn Tree.cut<Node: Copy>(self, take selection: Selection) -> Tree<Entry<Node>> {
       :hidden(@hidden_run(selection.verdicts.value, selection.why, position))
     }
 
-    proof hits_split(selection.verdicts.value, position, position + span(entry))
+    proof count_splits(selection.verdicts.value, position, position + span(entry))
     position += entry.count()
     rows.push(Row { depth: row.depth, node: entry })
   }
@@ -367,8 +367,9 @@ fn Tree.hidden_run(self, verdicts: [Verdict], why: [Reason?], position: Size) ->
 
   spec stop = position + result.nodes
   claim result.position == position and is_run(result, @depths())
-  claim result.matches == hits_in(verdicts, position, stop)
-  claim result.openable == allowed_at(@depths(), verdicts, @rows[position].depth, position, stop)
+  claim result.matches == count_matches(verdicts, position, stop)
+  claim result.openable
+    == count_openable(@depths(), verdicts, @rows[position].depth, position, stop)
   claim every at in position..stop { why[at] is none }
   claim stop == @rows.size or @rows[stop].depth < @rows[position].depth or why[stop] is not none
 

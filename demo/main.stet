@@ -1,4 +1,4 @@
-// Searches a shop's catalog for the word that it's given, and shows each hit in its place.
+// Searches a shop's catalog for the word that it's given, and shows each match in its place.
 import tree_filter { Context, Entry, Tree, Verdict }
 
 data Item { name: Text, items: List<Item> = [], is_private: Bool = false }

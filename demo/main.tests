@@ -1,4 +1,4 @@
-test "a search for tea shows both hits, and nothing that's private" {
+test "a search for tea shows both matches, and nothing that's private" {
   expect search("tea") == [
     "Kitchen (ancestor)",
     "  ... 4 hidden",

@@ -2,12 +2,13 @@
 
 part of tree_filter
 
-proof fn hits_split(verdicts: [Verdict], middle: Int, end: Int) {
+proof fn count_splits(verdicts: [Verdict], middle: Int, end: Int) {
   require 0 <= middle <= end
   decreases end - middle
-  claim hits_in(verdicts, 0, end) == hits_in(verdicts, 0, middle) + hits_in(verdicts, middle, end)
+  claim count_matches(verdicts, 0, end)
+    == count_matches(verdicts, 0, middle) + count_matches(verdicts, middle, end)
 
-  if middle < end { hits_split(verdicts, middle, end - 1) }
+  if middle < end { count_splits(verdicts, middle, end - 1) }
 }
 
 // Whether the rows and the selection agree that a run starts at this position, and on where it

@@ -3,22 +3,22 @@
 part of reasons
 
 // Whether these are chosen nodes whose branches reach as far as `end`, each deeper than the last.
-spec fn is_chain(open: [Size], chosen: [Bool], depths: [Size], end: Int) -> Bool {
+spec fn is_chain(chain: [Size], chosen: [Bool], depths: [Size], end: Int) -> Bool {
   require end <= depths.size, chosen.size == depths.size
 
-  (every top in open {
+  (every top in chain {
     top < end and chosen[top] and every k in top + 1..end { depths[k] > depths[top] }
   })
-    and every j in 0..open.size {
-      every i in 0..j { open[i] < open[j] }
+    and every j in 0..chain.size {
+      every i in 0..j { chain[i] < chain[j] }
     }
 }
 
 // Whether this is a match that could still have a sibling at `end` or later.
-spec fn is_open(depths: [Size], verdicts: [Verdict], hit: Int, end: Int) -> Bool {
-  0 <= hit < end <= depths.size
-    and is_hit(verdicts, hit)
-    and every k in hit + 1..end { depths[k] >= depths[hit] }
+spec fn may_have_sibling(depths: [Size], verdicts: [Verdict], source: Int, end: Int) -> Bool {
+  0 <= source < end <= depths.size
+    and is_match_at(verdicts, source)
+    and every k in source + 1..end { depths[k] >= depths[source] }
 }
 
 spec fn is_at_most(distance: Int, limit: Size?) -> Bool { distance <= (limit else distance) }
@@ -38,9 +38,9 @@ spec fn mirrors(
 proof fn count_from_front(depths: [Size], verdicts: [Verdict], depth: Int, start: Int, end: Int) {
   require start < end
   decreases end - start
-  claim allowed_at(depths, verdicts, depth, start, end)
-    == allowed_at(depths, verdicts, depth, start, start + 1)
-      + allowed_at(depths, verdicts, depth, start + 1, end)
+  claim count_openable(depths, verdicts, depth, start, end)
+    == count_openable(depths, verdicts, depth, start, start + 1)
+      + count_openable(depths, verdicts, depth, start + 1, end)
 
   if start + 1 < end { count_from_front(depths, verdicts, depth, start, end - 1) }
 }
@@ -56,8 +56,8 @@ proof fn count_mirrors(
 ) {
   require mirrors(depths, verdicts, back_depths, back_verdicts), 0 <= start <= end <= depths.size
   decreases end - start
-  claim allowed_at(depths, verdicts, depth, start, end)
-    == allowed_at(back_depths, back_verdicts, depth, depths.size - end, depths.size - start)
+  claim count_openable(depths, verdicts, depth, start, end)
+    == count_openable(back_depths, back_verdicts, depth, depths.size - end, depths.size - start)
 
   if start < end {
     count_mirrors(depths, verdicts, back_depths, back_verdicts, depth, start + 1, end)
@@ -86,7 +86,7 @@ proof fn near_mirrors(
   count_mirrors(depths, verdicts, back_depths, back_verdicts, depths[first], first + 1, second)
 }
 
-proof fn hits_mirror(
+proof fn matches_mirror(
   depths: [Size],
   verdicts: [Verdict],
   back_depths: [Size],
@@ -97,28 +97,30 @@ proof fn hits_mirror(
   require mirrors(depths, verdicts, back_depths, back_verdicts), 0 <= at < depths.size
 
   spec last = depths.size - 1
-  claim (any hit in at + 1..depths.size {
-    is_hit(verdicts, hit) and are_near(depths, verdicts, at, hit, count)
+  claim (any source in at + 1..depths.size {
+    is_match_at(verdicts, source) and are_near(depths, verdicts, at, source, count)
   })
-    == any hit in 0..last - at {
-      is_hit(back_verdicts, hit) and are_near(back_depths, back_verdicts, hit, last - at, count)
+    == any source in 0..last - at {
+      is_match_at(back_verdicts, source)
+        and are_near(back_depths, back_verdicts, source, last - at, count)
     }
 
-  prove every hit in at + 1..depths.size {
-    if is_hit(verdicts, hit) and are_near(depths, verdicts, at, hit, count) {
-      is_hit(back_verdicts, last - hit)
-        and are_near(back_depths, back_verdicts, last - hit, last - at, count)
+  prove every source in at + 1..depths.size {
+    if is_match_at(verdicts, source) and are_near(depths, verdicts, at, source, count) {
+      is_match_at(back_verdicts, last - source)
+        and are_near(back_depths, back_verdicts, last - source, last - at, count)
     }
   } by {
-    near_mirrors(depths, verdicts, back_depths, back_verdicts, at, hit, count)
+    near_mirrors(depths, verdicts, back_depths, back_verdicts, at, source, count)
   }
 
-  prove every hit in 0..last - at {
-    if is_hit(back_verdicts, hit) and are_near(back_depths, back_verdicts, hit, last - at, count) {
-      is_hit(verdicts, last - hit) and are_near(depths, verdicts, at, last - hit, count)
+  prove every source in 0..last - at {
+    if is_match_at(back_verdicts, source)
+        and are_near(back_depths, back_verdicts, source, last - at, count) {
+      is_match_at(verdicts, last - source) and are_near(depths, verdicts, at, last - source, count)
     }
   } by {
-    near_mirrors(depths, verdicts, back_depths, back_verdicts, at, last - hit, count)
+    near_mirrors(depths, verdicts, back_depths, back_verdicts, at, last - source, count)
   }
 }
 

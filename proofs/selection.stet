@@ -2,8 +2,8 @@
 
 part of selection
 
-// Whether these are the positions of the siblings in start..end that aren't barred, in order.
-spec fn lists_allowed(
+// Whether these are the positions of the openable siblings in start..end, in order.
+spec fn lists_openable(
   listed: [Size],
   depths: [Size],
   verdicts: [Verdict],
@@ -13,16 +13,16 @@ spec fn lists_allowed(
   require 0 <= start < depths.size, end <= depths.size, depths.size == verdicts.size
 
   depth = depths[start]
-  listed.size == allowed_at(depths, verdicts, depth, start, end)
+  listed.size == count_openable(depths, verdicts, depth, start, end)
     and (every rank, at in listed {
       start <= at < end
         and depths[at] == depth
         and verdicts[at] != :bar
-        and allowed_at(depths, verdicts, depth, start, at) == rank
+        and count_openable(depths, verdicts, depth, start, at) == rank
     })
     and every at in start..end {
       if depths[at] == depth and verdicts[at] != :bar {
-        rank = allowed_at(depths, verdicts, depth, start, at)
+        rank = count_openable(depths, verdicts, depth, start, at)
         rank < listed.size and listed[rank] == at
       }
     }
@@ -50,8 +50,8 @@ proof fn reason_stays(
   more = up_to(verdicts, high)
 
   // A match within the low limit keeps its verdict under the high one.
-  prove every hit in 0..depths.size {
-    if is_hit(fewer, hit) { more[hit] == fewer[hit] }
+  prove every source in 0..depths.size {
+    if is_match_at(fewer, source) { more[source] == fewer[source] }
   }
 
   // A limit bars nothing, so the same siblings are near each other under both.

@@ -78,7 +78,7 @@ fn browsed(roots: [Topic], limit: Size, fill_gaps: Bool) -> List<List<Row<Entry<
 
   var found = tree.show_more(first, 1)
   loop {
-    expect found.total_matches() == roots.flat_map(topics.hits_in).size
+    expect found.total_matches() == roots.flat_map(topics.matches_in).size
     pages.push(found.rows.map(row => Row { depth: row.depth, node: topics.by_id(row.node) }))
     closed = found.rows.filter_map(row => {
       if row.node is :hidden(run) and run.openable > 0 { run.position } else { none }
@@ -91,8 +91,8 @@ fn browsed(roots: [Topic], limit: Size, fill_gaps: Bool) -> List<List<Row<Entry<
   pages
 }
 
-fn allowed(topic: Topic) -> List<Int> {
-  if topic.verdict == :bar { [] } else { [topic.id] + topic.subtopics.flat_map(allowed) }
+fn outside_bars(topic: Topic) -> List<Int> {
+  if topic.verdict == :bar { [] } else { [topic.id] + topic.subtopics.flat_map(outside_bars) }
 }
 
 test "opening everything shows all but the barred branches, and tells nothing of what's in them" (
@@ -104,6 +104,6 @@ test "opening everything shows all but the barred branches, and tells nothing of
   pages = browsed(roots, limit, fill_gaps)
   shown =
     pages[pages.size - 1].filter_map(row => if row.node is :kept(kept) { kept.node } else { none })
-  expect shown == roots.flat_map(allowed)
+  expect shown == roots.flat_map(outside_bars)
   expect browsed(roots.map(with_other_secrets), limit, fill_gaps) == pages
 }

@@ -1,31 +1,31 @@
 // Compares the package with a slow model, which recurses over nested nodes.
 import tree_filter { Context, Entry, Kept, NoPlaceholder, Placeholder, Reason, Row, Siblings, Tree }
-import ./topics { DrawnNode, Few, Topic, has_hit, hits_in, is_hit, size_of }
+import ./topics { DrawnNode, Few, Topic, has_match, matches_in, is_match, size_of }
 
-fn is_beside_hit(topic: Topic, family: [Topic], context: Context) -> Bool {
-  allowed = family.filter(each => each.verdict != :bar)
-  earlier = allowed.filter(each => each.id < topic.id)
-  later = allowed.filter(each => each.id > topic.id)
-  earlier.last_items(context.after).any(is_hit) or later.first_items(context.before).any(is_hit)
+fn is_beside_match(topic: Topic, family: [Topic], context: Context) -> Bool {
+  openable = family.filter(each => each.verdict != :bar)
+  earlier = openable.filter(each => each.id < topic.id)
+  later = openable.filter(each => each.id > topic.id)
+  earlier.last_items(context.after).any(is_match) or later.first_items(context.before).any(is_match)
 }
 
 // `above` has the topic's ancestors, with the root first.
 pub fn reason_for(topic: Topic, family: [Topic], above: [Topic], context: Context) -> Reason? {
   if topic.verdict == :bar { return none }
-  if is_hit(topic) { return :matched }
-  if has_hit(topic) { return :ancestor }
+  if is_match(topic) { return :matched }
+  if has_match(topic) { return :ancestor }
   if above.any(each => each.verdict == :keep_branch) { return :in_branch }
-  if above.last_items(context.below).any(is_hit) { return :descendant }
-  if is_beside_hit(topic, family, context) { return :sibling }
+  if above.last_items(context.below).any(is_match) { return :descendant }
+  if is_beside_match(topic, family, context) { return :sibling }
   none
 }
 
 // The same topic, with every match skipped but these.
-fn with_only(topic: Topic, hits: [Int]) -> Topic {
+fn with_only(topic: Topic, matches: [Int]) -> Topic {
   Topic {
     id: topic.id,
-    verdict: if is_hit(topic) and not hits.has(topic.id) { :skip } else { topic.verdict },
-    subtopics: topic.subtopics.map(each => with_only(each, hits)),
+    verdict: if is_match(topic) and not matches.has(topic.id) { :skip } else { topic.verdict },
+    subtopics: topic.subtopics.map(each => with_only(each, matches)),
   }
 }
 
@@ -48,7 +48,7 @@ fn rows_for(family: [Topic], depth: Size, why: [Reason?]) -> List<Row<Entry<Int>
       hidden = Placeholder {
         siblings: run.size,
         nodes: run.sum(size_of),
-        matches: run.flat_map(hits_in).size,
+        matches: run.flat_map(matches_in).size,
         openable: run.count(topic => topic.verdict != :bar),
         position: first.id,
       }
@@ -68,11 +68,11 @@ data Model {
   opened: List<Int> = [],
 }
 
-fn Model.hits(self) -> List<Int> { @roots.flat_map(hits_in) }
+fn Model.matches(self) -> List<Int> { @roots.flat_map(matches_in) }
 
 fn Model.reasons(self) -> List<Reason?> {
-  hits = @hits()
-  first = hits.first_items(@limit else hits.size)
+  matches = @matches()
+  first = matches.first_items(@limit else matches.size)
   var why = reasons_in(@roots.map(root => with_only(root, first)), [], @context)
   for id in @opened { why[id] = why[id] else :opened }
   if @fill_gaps {
@@ -83,7 +83,7 @@ fn Model.reasons(self) -> List<Reason?> {
     }
   }
 
-  for id in hits {
+  for id in matches {
     if why[id] is not none { why[id] = :matched }
   }
 
@@ -114,13 +114,13 @@ fn Model.open(self, run: Placeholder, siblings: Siblings) -> Model {
 fn Model.show_more(self, count: Size) -> Model {
   if count == 0 { return self }
   why = @reasons()
-  last = @hits().filter(id => why[id] is none).get(count - 1)
+  last = @matches().filter(id => why[id] is none).get(count - 1)
     else return Model { ..self, limit: none }
-  Model { ..self, limit: @hits().count(id => id <= last) }
+  Model { ..self, limit: @matches().count(id => id <= last) }
 }
 
 fn Model.agrees(self, found: Tree<Entry<Int>>) -> Bool {
-  found.rows == @rows() and found.total_matches() == @hits().size
+  found.rows == @rows() and found.total_matches() == @matches().size
 }
 
 fn Model.tree(self) -> Tree<Int> { Tree.from_rows(topics.id_rows(@roots)) }

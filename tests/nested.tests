@@ -2,7 +2,7 @@
 // walking the result beside the caller's own tree.
 import tree_filter { Context, Entry, Tree }
 import ./model { reason_for }
-import ./topics { DrawnNode, Few, Topic, has_hit, size_of }
+import ./topics { DrawnNode, Few, Topic, has_match, size_of }
 
 data Branch { entry: Entry<Int>, branches: List<Branch> }
 
@@ -38,7 +38,7 @@ fn check_family(branches: [Branch], family: [Topic], above: [Topic], context: Co
         expect placeholder.position == run[0].id and placeholder.nodes == run.sum(size_of)
         expect branch.branches.is_empty()
         expect at == 0 or branches[at - 1].entry is :kept(_)
-        expect not run.any(has_hit)
+        expect not run.any(has_match)
         expect run.all(topic => reason_for(topic, family, above, context) is none)
         next += run.size
       }

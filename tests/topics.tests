@@ -6,17 +6,17 @@ pub data Topic { id: Int, verdict: Verdict = :skip, subtopics: List<Topic> = [] 
 
 pub fn size_of(topic: Topic) -> Size { 1 + topic.subtopics.sum(size_of) }
 
-pub fn is_hit(topic: Topic) -> Bool { topic.verdict == :keep or topic.verdict == :keep_branch }
+pub fn is_match(topic: Topic) -> Bool { topic.verdict == :keep or topic.verdict == :keep_branch }
 
-pub fn has_hit(topic: Topic) -> Bool {
-  topic.verdict != :bar and (is_hit(topic) or topic.subtopics.any(has_hit))
+pub fn has_match(topic: Topic) -> Bool {
+  topic.verdict != :bar and (is_match(topic) or topic.subtopics.any(has_match))
 }
 
 // The ids of the matches in this branch, in reading order.
-pub fn hits_in(topic: Topic) -> List<Int> {
+pub fn matches_in(topic: Topic) -> List<Int> {
   if topic.verdict == :bar { return [] }
-  below = topic.subtopics.flat_map(hits_in)
-  if is_hit(topic) { [topic.id] + below } else { below }
+  below = topic.subtopics.flat_map(matches_in)
+  if is_match(topic) { [topic.id] + below } else { below }
 }
 
 pub fn reading_order(family: [Topic], depth: Size) -> List<Row<Topic>> {
