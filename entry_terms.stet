@@ -77,13 +77,13 @@ internal spec fn matches_in<Node>(entry: Entry<Node>) -> Int {
   }
 }
 
-// The row has its node's mark, or stands for nodes that are all hidden and counts them correctly.
+// The row has its node's reason, or stands for nodes that are all hidden and counts them correctly.
 internal spec fn is_selected<Node>(row: Row<Entry<Node>>, selected: Selection) -> Bool {
   end = start(row.node) + span(row.node)
-  end <= selected.why.size and match row.node {
-    :kept(kept) => selected.why[kept.position] == kept.reason
+  end <= selected.reasons.size and match row.node {
+    :kept(kept) => selected.reasons[kept.position] == kept.reason
     :hidden(run) => {
-      (every at in run.position..end { selected.why[at] is none })
+      (every at in run.position..end { selected.reasons[at] is none })
         and run.matches == count_matches(selected.verdicts.value, run.position, end)
         and run.openable == count_openable(
           selected.depths.value, selected.verdicts.value, row.depth, run.position, end,
@@ -92,9 +92,9 @@ internal spec fn is_selected<Node>(row: Row<Entry<Node>>, selected: Selection) -
   }
 }
 
-// The rows show just the nodes of this tree that the result's selection marks, and count the
-// others. Selection's own claims say that those marks are true, include all ancestors and respect
-// the bars.
+// The rows show just the nodes of this tree that have a reason in the result's selection, and count
+// the others. Selection's own claims say that those reasons are true, include all ancestors and
+// respect the bars.
 internal spec fn is_result<Node>(found: Tree<Entry<Node>>, tree: Tree<Node>) -> Bool {
   selected = found.selection else return false
   depths = selected.depths.value
@@ -106,7 +106,7 @@ internal spec fn is_result<Node>(found: Tree<Entry<Node>>, tree: Tree<Node>) -> 
     and (every row in found.rows {
       is_faithful(row, tree.rows, depths) and is_selected(row, selected)
     })
-    and (every at, mark in selected.why { shows(found.rows, at) == (mark is not none) })
+    and (every at, reason in selected.reasons { shows(found.rows, at) == (reason is not none) })
     and found.rows.sum(row => span(row.node)) == tree.rows.size
     and found.rows.sum(row => matches_in(row.node)) == selected.total
 }
@@ -115,7 +115,7 @@ internal spec fn is_result<Node>(found: Tree<Entry<Node>>, tree: Tree<Node>) -> 
 internal spec fn is_later<Node>(later: Tree<Node>, earlier: Tree<Node>) -> Bool {
   now = later.selection else return false
   was = earlier.selection else return false
-  was.is_same_search(now) and every at, mark in was.why {
-    if mark is not none { now.why[at] is not none }
+  was.is_same_search(now) and every at, reason in was.reasons {
+    if reason is not none { now.reasons[at] is not none }
   }
 }

@@ -5,7 +5,7 @@ part proofs/proved, proofs/search, proofs/gaps
 
 import ./selection { Selection }
 import ./terms {
-  is_above, is_gap, is_match_at, is_in_branch, is_run_start, limited_reason, search_marks,
+  is_above, is_gap, is_match_at, is_in_branch, is_run_start, limited_reason, search_reasons,
 }
 import ./tree_filter {
   Context, Entry, Placeholder, Reason, Row, Siblings, Tree, Verdict, children_in, covers, family,
@@ -115,7 +115,7 @@ pub fn search_both_ways(
   filled = tree.filter(test, context, limit, fill_gaps: true)
   prove is_filled_twin(plain, filled, tree) by {
     if plain.selection is some(was) {
-      marks_are_filled(was.depths.value, was.verdicts.value, context, limit)
+      reasons_are_filled(was.depths.value, was.verdicts.value, context, limit)
     }
   }
 
@@ -170,7 +170,7 @@ pub fn browse(
   claim result.rows.sum(row => matches_in(row.node)) == result.total_matches()
   claim if tree.filter(test) returns plain { result.total_matches() == plain.total_matches() }
 
-  // A node that's shown is marked as matched exactly if the test keeps it.
+  // A node that's shown has the reason :matched exactly if the test keeps it.
   claim every row in result.rows {
     if row.node is :kept(kept) {
       (kept.reason == :matched) == (test(kept.node) is :keep | :keep_branch)
@@ -207,8 +207,8 @@ pub fn browse(
 
   prove first.selection is some(own) and obeys_test(own, tree.rows, depths, test)
   prove found.selection is some(own) and obeys_test(own, tree.rows, depths, test)
-  prove found.selection is some(own) and every at, mark in own.why {
-    if mark is some(reason) {
+  prove found.selection is some(own) and every at in 0..own.reasons.size {
+    if own.reasons[at] is some(reason) {
       own.verdicts[at] != :bar
         and (reason == :matched) == is_match_at(own.verdicts.value, at)
         and (fill_gaps or reason != :filler)

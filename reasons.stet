@@ -33,7 +33,7 @@ pub data Context {
 }
 
 // Returns each node's reason, or none for a node that's hidden.
-pub fn reasons(depths: [Size], verdicts: [Verdict], context: Context) -> List<Reason?> {
+pub fn find_reasons(depths: [Size], verdicts: [Verdict], context: Context) -> List<Reason?> {
   require depths.size == verdicts.size
   claim result.size == depths.size
   claim every at in 0..depths.size { result[at] == true_reason(depths, verdicts, context, at) }
@@ -57,7 +57,7 @@ pub fn reasons(depths: [Size], verdicts: [Verdict], context: Context) -> List<Re
 
 pub fn is_match(verdict: Verdict) -> Bool { verdict is :keep | :keep_branch }
 
-// Marks the nodes that have a chosen node somewhere below them.
+// Whether each node has a chosen node somewhere below them.
 fn ancestors_of(chosen: [Bool], depths: [Size]) -> List<Bool> {
   require chosen.size == depths.size
   claim result.size == depths.size
@@ -65,7 +65,7 @@ fn ancestors_of(chosen: [Bool], depths: [Size]) -> List<Bool> {
     result[at] == any low in at + 1..depths.size { chosen[low] and is_above(depths, at, low) }
   }
 
-  var marks = List.filled(depths.size, false)
+  var answers = List.filled(depths.size, false)
 
   // Going backward, the next node that's shallower than this is an ancestor of a chosen one.
   var level: Size = 0
@@ -82,14 +82,14 @@ fn ancestors_of(chosen: [Bool], depths: [Size]) -> List<Bool> {
     }
 
     spec witness = if chosen[at] { at } else { witness }
-    marks[at] = depth < level
-    if marks[at] or chosen[at] { level = depth }
+    answers[at] = depth < level
+    if answers[at] or chosen[at] { level = depth }
   }
 
-  marks
+  answers
 }
 
-// Marks the nodes that are below a chosen node, and no more than `levels` below it if that's given.
+// Whether each node is below a chosen node, and no more than `levels` below it if that's given.
 fn descendants_of(chosen: [Bool], depths: [Size], levels: Size?) -> List<Bool> {
   require chosen.size == depths.size
   claim result.size == depths.size
@@ -100,11 +100,11 @@ fn descendants_of(chosen: [Bool], depths: [Size], levels: Size?) -> List<Bool> {
   }
 
   // `chain` has the positions of the current node's chosen ancestors, with the nearest last.
-  var marks = List<Bool>(), chain = List<Size>()
+  var answers = List<Bool>(), chain = List<Size>()
   for at, depth in depths {
-    // The marks so far are right.
+    // The answers so far are right.
     invariant every done in 0..at {
-      marks[done] == any top in 0..done {
+      answers[done] == any top in 0..done {
         chosen[top]
           and is_above(depths, top, done)
           and is_at_most(depths[done] - depths[top], levels)
@@ -123,18 +123,18 @@ fn descendants_of(chosen: [Bool], depths: [Size], levels: Size?) -> List<Bool> {
       chain.pop()
     }
 
-    marks.push(chain.last() is some(nearest) and is_within(depth - depths[nearest], levels))
+    answers.push(chain.last() is some(nearest) and is_within(depth - depths[nearest], levels))
     if chosen[at] { chain.push(at) }
   }
 
-  marks
+  answers
 }
 
 fn is_within(distance: Int, limit: Size?) -> Bool {
   if limit is some(most) { distance <= most } else { true }
 }
 
-// Marks the nodes that follow a match among their siblings, with fewer than `count` openable
+// Whether each node follows a match among its siblings, with fewer than `count` openable
 // siblings in between.
 fn siblings_after(depths: [Size], verdicts: [Verdict], count: Size) -> List<Bool> {
   require depths.size == verdicts.size
@@ -145,8 +145,8 @@ fn siblings_after(depths: [Size], verdicts: [Verdict], count: Size) -> List<Bool
     }
   }
 
-  // `places` says how many more siblings to mark at each depth, down to the current one.
-  var marks = List<Bool>(), places = List<Size>()
+  // `places` says how many more siblings to take at each depth, down to the current one.
+  var answers = List<Bool>(), places = List<Size>()
   for at, depth in depths {
     // Each count is what's left of some match's places, and no match has more left.
     invariant every level in 0..places.size {
@@ -168,7 +168,7 @@ fn siblings_after(depths: [Size], verdicts: [Verdict], count: Size) -> List<Bool
 
     places.truncate(depth + 1)
     places.grow_to(depth + 1, 0)
-    marks.push(places[depth] > 0)
+    answers.push(places[depth] > 0)
     if is_match(verdicts[at]) {
       places[depth] = count
     } else if verdicts[at] is not :bar and places[depth] > 0 {
@@ -176,7 +176,7 @@ fn siblings_after(depths: [Size], verdicts: [Verdict], count: Size) -> List<Bool
     }
   }
 
-  marks
+  answers
 }
 
 // Two nodes are siblings if they have the same depth and nothing between them is shallower. That
@@ -190,14 +190,14 @@ fn siblings_before(depths: [Size], verdicts: [Verdict], count: Size) -> List<Boo
     }
   }
 
-  marks = siblings_after(depths.reversed(), verdicts.reversed(), count)
+  answers = siblings_after(depths.reversed(), verdicts.reversed(), count)
   prove every at in 0..depths.size {
-    marks[depths.size - 1 - at] == any source in at + 1..depths.size {
+    answers[depths.size - 1 - at] == any source in at + 1..depths.size {
       is_match_at(verdicts, source) and are_near(depths, verdicts, at, source, count)
     }
   } by {
     matches_mirror(depths, verdicts, depths.reversed(), verdicts.reversed(), at, count)
   }
 
-  marks.reversed()
+  answers.reversed()
 }

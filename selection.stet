@@ -3,11 +3,11 @@
 
 part proofs/selection
 
-import ./reasons { Context, Reason, Verdict, is_match }
+import ./reasons { Context, Reason, Verdict, ancestors_have_reasons, find_reasons, is_match }
 import ./terms {
   count_openable, are_near, bars_whole_branches, filled, gap_reason, count_hidden_matches,
   count_matches, includes_ancestors, is_above, is_gap, is_match_at, is_past, is_picked, is_raised,
-  is_run_start, is_true_mark, limited_reason, opened_reason, run_end, up_to,
+  is_run_start, is_justified, limited_reason, opened_reason, run_end, up_to,
 }
 
 // Each list has an item for every node of the original tree. The results that come from one search
@@ -19,13 +19,13 @@ pub type Selection {
   pub readonly context: Context,
   pub readonly limit: Size?,
   pub readonly fill_gaps: Bool,
-  pub readonly why: List<Reason?>,  // It's none for a node that's hidden.
-} where depths.size == why.size and verdicts.size == why.size
-  claim @total == count_matches(@verdicts.value, 0, @why.size)
+  pub readonly reasons: List<Reason?>,  // It's none for a node that's hidden.
+} where depths.size == reasons.size and verdicts.size == reasons.size
+  claim @total == count_matches(@verdicts.value, 0, @reasons.size)
   claim bars_whole_branches(@depths.value, @verdicts.value)
-  claim includes_ancestors(@depths.value, @why)
-  claim every at, mark in @why {
-    is_true_mark(mark, @depths.value, @verdicts.value, @context, @limit, @fill_gaps, at)
+  claim includes_ancestors(@depths.value, @reasons)
+  claim every at, reason in @reasons {
+    is_justified(reason, @depths.value, @verdicts.value, @context, @limit, @fill_gaps, at)
   }
 
 Selection is Equal
@@ -42,15 +42,15 @@ pub fn Selection.new(
 
   // Each function here claims its result's size separately, since a user's `stet add` and
   // `stet release` don't get that from the longer claims.
-  claim result.why.size == (old depths).size
+  claim result.reasons.size == (old depths).size
 
   claim result.depths.value == old depths and result.verdicts.value == old verdicts
   claim result.context == context and result.limit == limit and result.fill_gaps == fill_gaps
-  claim every at, mark in result.why {
-    mark == limited_reason(old depths, old verdicts, context, limit, at)
+  claim every at, reason in result.reasons {
+    reason == limited_reason(old depths, old verdicts, context, limit, at)
   }
 
-  why = select(depths, verdicts, context, limit)
+  reasons = select(depths, verdicts, context, limit)
   total = verdicts.count(is_match)
   Selection {
     depths: Frozen.of(depths),
@@ -59,7 +59,7 @@ pub fn Selection.new(
     context,
     limit,
     fill_gaps,
-    why,
+    reasons,
   }
 }
 
@@ -74,18 +74,18 @@ NoPlaceholder is Shown {
 }
 
 pub fn Selection.open(self, position: Int, siblings: Siblings) -> Selection fails NoPlaceholder {
-  claim if succeeds { result.why.size == @why.size }
-  claim succeeds == is_run_start(@depths.value, @why, position)
+  claim if succeeds { result.reasons.size == @reasons.size }
+  claim succeeds == is_run_start(@depths.value, @reasons, position)
   claim if fails NoPlaceholder(refused) { refused.position == position }
   claim if succeeds { @is_same_search(result) and result.limit == @limit }
   claim if succeeds {
-    end = run_end(@depths.value, @why, @depths[position], position)
-    every at, mark in result.why {
-      mark
+    end = run_end(@depths.value, @reasons, @depths[position], position)
+    every at, reason in result.reasons {
+      reason
         == if is_picked(@depths.value, @verdicts.value, position, end, siblings, at) {
           opened_reason(@verdicts.value, at)
         } else {
-          @why[at]
+          @reasons[at]
         }
     }
   }
@@ -100,56 +100,56 @@ pub fn Selection.open(self, position: Int, siblings: Siblings) -> Selection fail
 
   // So counting from the end of the run picks the same siblings as `last_items` does.
   spec depth = @depths[position]
-  spec end = run_end(@depths.value, @why, depth, position)
+  spec end = run_end(@depths.value, @reasons, depth, position)
   prove every at in position..end {
     count_openable(@depths.value, @verdicts.value, depth, position, end)
       == count_openable(@depths.value, @verdicts.value, depth, position, at + 1)
         + count_openable(@depths.value, @verdicts.value, depth, at + 1, end)
   }
 
-  var why = @why
+  var reasons = @reasons
   for done, at in chosen {
-    invariant why.size == @why.size and every other, mark in why {
-      mark
+    invariant reasons.size == @reasons.size and every other, reason in reasons {
+      reason
         == if chosen[..done].has(other) {
           opened_reason(@verdicts.value, other)
         } else {
-          @why[other]
+          @reasons[other]
         }
     }
 
-    why[at] = if is_match(@verdicts[at]) { :matched } else { :opened }
+    reasons[at] = if is_match(@verdicts[at]) { :matched } else { :opened }
   }
 
-  Selection { ..self, why }
+  Selection { ..self, reasons }
 }
 
 // A run starts at a hidden node if its previous sibling is shown, or for a first child, its parent.
 fn Selection.starts_run(self, position: Int) -> Bool {
   // So `open` stays in range. A user's release doesn't get that from the longer claim.
-  claim if result { 0 <= position < @why.size }
+  claim if result { 0 <= position < @reasons.size }
 
-  claim result == is_run_start(@depths.value, @why, position)
+  claim result == is_run_start(@depths.value, @reasons, position)
 
-  if not 0 <= position < @why.size or @why[position] is not none { return false }
+  if not 0 <= position < @reasons.size or @reasons[position] is not none { return false }
   previous =
     @depths[..position].find_last_where(depth => depth <= @depths[position]) else return true
-  @why[previous] is not none
+  @reasons[previous] is not none
 }
 
 // The siblings that aren't barred, in the run that starts here.
 fn Selection.openable_from(self, position: Size) -> List<Size> {
-  require position < @why.size
+  require position < @reasons.size
 
   // So `open` stays in range. A user's release doesn't get that from the longer claim.
-  claim result.all(at => at < @why.size)
+  claim result.all(at => at < @reasons.size)
 
-  spec end = run_end(@depths.value, @why, @depths[position], position)
+  spec end = run_end(@depths.value, @reasons, @depths[position], position)
   claim lists_openable(result, @depths.value, @verdicts.value, position, end)
 
   depth = @depths[position]
   var openable = List<Size>(), at = position
-  while at < @why.size and @why[at] is none and @depths[at] >= depth {
+  while at < @reasons.size and @reasons[at] is none and @depths[at] >= depth {
     if @depths[at] == depth and @verdicts[at] is not :bar { openable.push(at) }
     at += 1
   }
@@ -158,17 +158,19 @@ fn Selection.openable_from(self, position: Size) -> List<Size> {
 }
 
 pub fn Selection.show_more(self, count: Size) -> Selection {
-  claim result.why.size == @why.size
-  claim @is_same_search(result) and is_raised(result.limit, @limit, @verdicts.value, @why, count)
-  claim every at, mark in result.why {
-    mark
-      == (limited_reason(@depths.value, @verdicts.value, @context, result.limit, at) else @why[at])
+  claim result.reasons.size == @reasons.size
+  claim @is_same_search(result)
+    and is_raised(result.limit, @limit, @verdicts.value, @reasons, count)
+  claim every at, reason in result.reasons {
+    reason
+      == (limited_reason(@depths.value, @verdicts.value, @context, result.limit, at)
+        else @reasons[at])
   }
 
   limit = @raised_limit(count)
 
   // A higher limit takes no reason away.
-  prove every at in 0..@why.size {
+  prove every at in 0..@reasons.size {
     if limited_reason(@depths.value, @verdicts.value, @context, @limit, at) is not none {
       limited_reason(@depths.value, @verdicts.value, @context, limit, at) is not none
     }
@@ -176,28 +178,28 @@ pub fn Selection.show_more(self, count: Size) -> Selection {
     reason_stays(@depths.value, @verdicts.value, @context, @limit, limit, at)
   }
 
-  var why = select(@depths.value, @verdicts.value, @context, limit)
+  var reasons = select(@depths.value, @verdicts.value, @context, limit)
 
   // So this only brings back the nodes that were opened.
-  for at, earlier in @why {
-    if why[at] is none { why[at] = earlier }
+  for at, earlier in @reasons {
+    if reasons[at] is none { reasons[at] = earlier }
   }
 
-  Selection { ..self, limit, why }
+  Selection { ..self, limit, reasons }
 }
 
 // The limit that just takes in the first `count` hidden matches, or none if there aren't that many.
 fn Selection.raised_limit(self, count: Size) -> Size? {
-  claim is_raised(result, @limit, @verdicts.value, @why, count)
+  claim is_raised(result, @limit, @verdicts.value, @reasons, count)
 
   if count == 0 { return @limit }
   var matches: Size = 0, hidden: Size = 0
   for at, verdict in @verdicts {
-    invariant hidden == count_hidden_matches(@verdicts.value, @why, at) and hidden < count
+    invariant hidden == count_hidden_matches(@verdicts.value, @reasons, at) and hidden < count
 
     if is_match(verdict) {
       matches += 1
-      if @why[at] is none { hidden += 1 }
+      if @reasons[at] is none { hidden += 1 }
       if hidden == count { return matches }
     }
   }
@@ -206,30 +208,30 @@ fn Selection.raised_limit(self, count: Size) -> Size? {
 }
 
 // If the search asked for it, shows each hidden node that's a whole run by itself. A barred one
-// stays hidden, and a match is marked as one so that it's still counted.
+// stays hidden, and a match gets the reason :matched so that it's still counted.
 pub fn Selection.fill(edit self) {
-  claim @why.size == (old self).why.size
+  claim @reasons.size == (old self).reasons.size
   claim @is_filled_from(old self)
 
   // Filling one gap makes no other.
   claim @has_nothing_to_fill()
 
   if not @fill_gaps { return }
-  spec before = @why
+  spec before = @reasons
   var at: Size = 0
-  while at < @why.size {
-    invariant at <= @why.size and @why.size == before.size
-    invariant every other, mark in @why {
+  while at < @reasons.size {
+    invariant at <= @reasons.size and @reasons.size == before.size
+    invariant every other, reason in @reasons {
       is_filled = other < at and is_gap(@depths.value, @verdicts.value, before, other)
-      mark == if is_filled { gap_reason(@verdicts.value, other) } else { before[other] }
+      reason == if is_filled { gap_reason(@verdicts.value, other) } else { before[other] }
     }
 
     // It never stops inside a run.
     invariant if at < before.size and before[at] is none { is_run_start(@depths.value, before, at) }
 
-    end = end_of_run(@depths.value, @why, at)
+    end = end_of_run(@depths.value, @reasons, at)
     if end == at + 1 and @verdicts[at] is not :bar {
-      @why[at] = if is_match(@verdicts[at]) { :matched } else { :filler }
+      @reasons[at] = if is_match(@verdicts[at]) { :matched } else { :filler }
     }
 
     at = max(end, at + 1)
@@ -237,12 +239,12 @@ pub fn Selection.fill(edit self) {
 }
 
 // Where the run of hidden nodes from `start` on ends. It's empty if that node is shown.
-fn end_of_run(depths: [Size], why: [Reason?], start: Size) -> Size {
-  require start < why.size, depths.size == why.size
-  claim result == run_end(depths, why, depths[start], start)
+fn end_of_run(depths: [Size], reasons: [Reason?], start: Size) -> Size {
+  require start < reasons.size, depths.size == reasons.size
+  claim result == run_end(depths, reasons, depths[start], start)
 
   var end = start
-  while end < why.size and why[end] is none and depths[end] >= depths[start] { end += 1 }
+  while end < reasons.size and reasons[end] is none and depths[end] >= depths[start] { end += 1 }
   end
 }
 
@@ -252,15 +254,17 @@ fn select(depths: [Size], verdicts: [Verdict], context: Context, limit: Size?) -
   proved require bars_whole_branches(depths, verdicts)
   claim result.size == depths.size
   claim includes_ancestors(depths, result)
-  claim every at, mark in result { mark == limited_reason(depths, verdicts, context, limit, at) }
-
-  var why = reasons.reasons(depths, within_limit(verdicts, limit), context)
-  proof reasons.ancestors_have_reasons(depths, up_to(verdicts, limit), context, why)
-  for at, verdict in verdicts {
-    if is_match(verdict) and why[at] is not none { why[at] = :matched }
+  claim every at, reason in result {
+    reason == limited_reason(depths, verdicts, context, limit, at)
   }
 
-  why
+  var reasons = find_reasons(depths, within_limit(verdicts, limit), context)
+  proof ancestors_have_reasons(depths, up_to(verdicts, limit), context, reasons)
+  for at, verdict in verdicts {
+    if is_match(verdict) and reasons[at] is not none { reasons[at] = :matched }
+  }
+
+  reasons
 }
 
 // Turns the matches that are past the limit into skipped nodes.
@@ -295,10 +299,10 @@ pub spec fn Selection.is_same_search(self, other: Selection) -> Bool {
 pub spec fn Selection.is_filled_from(self, other: Selection) -> Bool {
   @is_same_search(other)
     and @limit == other.limit
-    and @why == filled(other.depths.value, other.verdicts.value, other.why, other.fill_gaps)
+    and @reasons == filled(other.depths.value, other.verdicts.value, other.reasons, other.fill_gaps)
 }
 
 pub spec fn Selection.has_nothing_to_fill(self) -> Bool {
   not @fill_gaps
-    or every at in 0..@why.size { not is_gap(@depths.value, @verdicts.value, @why, at) }
+    or every at in 0..@reasons.size { not is_gap(@depths.value, @verdicts.value, @reasons, at) }
 }

@@ -117,7 +117,7 @@ pub spec fn up_to(verdicts: [Verdict], limit: Size?) -> [Verdict] {
   })
 }
 
-// A match that's past the limit is shown where a skipped node would be, but is marked as a match.
+// A match that's past the limit is shown where a skipped node would be, but as :matched.
 pub spec fn limited_reason(
   depths: [Size],
   verdicts: [Verdict],
@@ -141,10 +141,10 @@ pub spec fn bars_whole_branches(depths: [Size], verdicts: [Verdict]) -> Bool {
 }
 
 // Every ancestor of a node that has a reason has one too.
-pub spec fn includes_ancestors(depths: [Size], why: [Reason?]) -> Bool {
-  depths.size == why.size and every at in 0..depths.size {
+pub spec fn includes_ancestors(depths: [Size], reasons: [Reason?]) -> Bool {
+  depths.size == reasons.size and every at in 0..depths.size {
     every top in 0..at {
-      if is_above(depths, top, at) and why[at] is not none { why[top] is not none }
+      if is_above(depths, top, at) and reasons[at] is not none { reasons[top] is not none }
     }
   }
 }
@@ -163,9 +163,9 @@ pub spec fn gap_reason(verdicts: [Verdict], at: Int) -> Reason {
 }
 
 // A node has the reason that a search with this limit gives it. If that gives it none, it's hidden,
-// or else it isn't barred and is marked as an opened node is, or as one that fills a gap.
-pub spec fn is_true_mark(
-  mark: Reason?,
+// or else it isn't barred and has the reason of a node that was opened, or that fills a gap.
+pub spec fn is_justified(
+  reason: Reason?,
   depths: [Size],
   verdicts: [Verdict],
   context: Context,
@@ -175,68 +175,69 @@ pub spec fn is_true_mark(
 ) -> Bool {
   require 0 <= at < depths.size, depths.size == verdicts.size
 
-  if limited_reason(depths, verdicts, context, limit, at) is some(reason) { return mark == reason }
-  if mark is none { return true }
+  if limited_reason(depths, verdicts, context, limit, at) is some(due) { return reason == due }
+  if reason is none { return true }
   verdicts[at] != :bar
-    and (mark == opened_reason(verdicts, at) or (fill_gaps and mark == gap_reason(verdicts, at)))
+    and (reason == opened_reason(verdicts, at)
+      or (fill_gaps and reason == gap_reason(verdicts, at)))
 }
 
 // Whether this node is hidden, and its previous sibling is shown, or else its parent if it has one.
-pub spec fn is_run_start(depths: [Size], why: [Reason?], at: Int) -> Bool {
-  require depths.size == why.size
+pub spec fn is_run_start(depths: [Size], reasons: [Reason?], at: Int) -> Bool {
+  require depths.size == reasons.size
 
-  0 <= at < why.size and why[at] is none and every previous in 0..at {
+  0 <= at < reasons.size and reasons[at] is none and every previous in 0..at {
     if depths[previous] <= depths[at] and every k in previous + 1..at { depths[k] > depths[at] } {
-      why[previous] is not none
+      reasons[previous] is not none
     }
   }
 }
 
 // The first position from `start` on whose node is shown, or is shallower than `depth`.
-pub spec fn run_end(depths: [Size], why: [Reason?], depth: Int, start: Int) -> Int {
-  require depths.size == why.size, 0 <= start <= why.size
-  decreases why.size - start
-  claim start <= result <= why.size
-  claim every at in start..result { why[at] is none and depths[at] >= depth }
-  claim result == why.size or why[result] is not none or depths[result] < depth
+pub spec fn run_end(depths: [Size], reasons: [Reason?], depth: Int, start: Int) -> Int {
+  require depths.size == reasons.size, 0 <= start <= reasons.size
+  decreases reasons.size - start
+  claim start <= result <= reasons.size
+  claim every at in start..result { reasons[at] is none and depths[at] >= depth }
+  claim result == reasons.size or reasons[result] is not none or depths[result] < depth
 
-  if start < why.size and why[start] is none and depths[start] >= depth {
-    run_end(depths, why, depth, start + 1)
+  if start < reasons.size and reasons[start] is none and depths[start] >= depth {
+    run_end(depths, reasons, depth, start + 1)
   } else {
     start
   }
 }
 
 // Whether this node is a whole run by itself, and isn't barred.
-pub spec fn is_gap(depths: [Size], verdicts: [Verdict], why: [Reason?], at: Int) -> Bool {
-  require depths.size == why.size, verdicts.size == why.size
+pub spec fn is_gap(depths: [Size], verdicts: [Verdict], reasons: [Reason?], at: Int) -> Bool {
+  require depths.size == reasons.size, verdicts.size == reasons.size
 
-  is_run_start(depths, why, at)
-    and (at + 1 == why.size or why[at + 1] is not none or depths[at + 1] < depths[at])
+  is_run_start(depths, reasons, at)
+    and (at + 1 == reasons.size or reasons[at + 1] is not none or depths[at + 1] < depths[at])
     and verdicts[at] != :bar
 }
 
-// The same marks, and with `fill_gaps`, one for each gap that they leave.
+// The same reasons, and with `fill_gaps`, one for each gap that they leave.
 pub spec fn filled(
   depths: [Size],
   verdicts: [Verdict],
-  why: [Reason?],
+  reasons: [Reason?],
   fill_gaps: Bool,
 ) -> [Reason?] {
-  require depths.size == why.size, verdicts.size == why.size
-  claim result.size == why.size
+  require depths.size == reasons.size, verdicts.size == reasons.size
+  claim result.size == reasons.size
 
-  range_list(0, why.size).map(at => {
-    if fill_gaps and is_gap(depths, verdicts, why, at) {
+  range_list(0, reasons.size).map(at => {
+    if fill_gaps and is_gap(depths, verdicts, reasons, at) {
       some(gap_reason(verdicts, at))
     } else {
-      why[at]
+      reasons[at]
     }
   })
 }
 
-// Each node's mark in a new search.
-pub spec fn search_marks(
+// Each node's reason in a new search.
+pub spec fn search_reasons(
   depths: [Size],
   verdicts: [Verdict],
   context: Context,
@@ -246,8 +247,9 @@ pub spec fn search_marks(
   require depths.size == verdicts.size
   claim result.size == depths.size
 
-  why = range_list(0, depths.size).map(at => limited_reason(depths, verdicts, context, limit, at))
-  filled(depths, verdicts, why, fill_gaps)
+  reasons =
+    range_list(0, depths.size).map(at => limited_reason(depths, verdicts, context, limit, at))
+  filled(depths, verdicts, reasons, fill_gaps)
 }
 
 // Whether this node is one of the siblings to open, in the run start..end.
@@ -270,14 +272,14 @@ pub spec fn is_picked(
 }
 
 // How many of the matches before `end` are hidden.
-pub spec fn count_hidden_matches(verdicts: [Verdict], why: [Reason?], end: Int) -> Int {
-  require end <= why.size
+pub spec fn count_hidden_matches(verdicts: [Verdict], reasons: [Reason?], end: Int) -> Int {
+  require end <= reasons.size
   decreases max(end, 0)
   claim result >= 0
 
   if end <= 0 { return 0 }
-  is_hidden = is_match_at(verdicts, end - 1) and why[end - 1] is none
-  count_hidden_matches(verdicts, why, end - 1) + if is_hidden { 1 } else { 0 }
+  is_hidden = is_match_at(verdicts, end - 1) and reasons[end - 1] is none
+  count_hidden_matches(verdicts, reasons, end - 1) + if is_hidden { 1 } else { 0 }
 }
 
 // Whether `limit` is what asking for `count` more matches should make of the `earlier` one.
@@ -285,15 +287,15 @@ pub spec fn is_raised(
   limit: Size?,
   earlier: Size?,
   verdicts: [Verdict],
-  why: [Reason?],
+  reasons: [Reason?],
   count: Size,
 ) -> Bool {
   if count == 0 { return limit == earlier }
-  most = limit else return count_hidden_matches(verdicts, why, why.size) < count
-  any last in 0..why.size {
+  most = limit else return count_hidden_matches(verdicts, reasons, reasons.size) < count
+  any last in 0..reasons.size {
     is_match_at(verdicts, last)
-      and why[last] is none
-      and count_hidden_matches(verdicts, why, last + 1) == count
+      and reasons[last] is none
+      and count_hidden_matches(verdicts, reasons, last + 1) == count
       and count_matches(verdicts, 0, last + 1) == most
   }
 }

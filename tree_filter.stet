@@ -12,7 +12,7 @@ import ./selection { Selection }
 import ./terms {
   count_openable, filled, count_matches, includes_ancestors, is_above, is_gap, is_match_at,
   is_in_branch, is_past, is_picked, is_raised, is_run_start, is_under_bar, limited_reason,
-  opened_reason, run_end, search_marks,
+  opened_reason, run_end, search_reasons,
 }
 
 pub type Verdict = reasons.Verdict
@@ -109,18 +109,18 @@ pub fn Tree.filter<Node: Copy, E>(
     }
   }
 
-  // A node is shown exactly if it has a reason to be, and is marked with that reason.
+  // A node is shown exactly if it has a reason to be, and is given that reason.
   claim if succeeds {
     every at in 0..@rows.size {
       shows(result.rows, at)
-        == (search_marks(@depths(), @verdicts(test), context, limit, fill_gaps)[at] is not none)
+        == (search_reasons(@depths(), @verdicts(test), context, limit, fill_gaps)[at] is not none)
     }
   }
 
   claim if succeeds {
     every row in result.rows {
       if row.node is :kept(kept) {
-        search_marks(@depths(), @verdicts(test), context, limit, fill_gaps)[kept.position]
+        search_reasons(@depths(), @verdicts(test), context, limit, fill_gaps)[kept.position]
           == kept.reason
       }
     }
@@ -134,7 +134,8 @@ pub fn Tree.filter<Node: Copy, E>(
       and own.context == context
       and own.limit == limit
       and own.fill_gaps == fill_gaps
-      and own.why == search_marks(own.depths.value, own.verdicts.value, context, limit, fill_gaps)
+      and own.reasons
+        == search_reasons(own.depths.value, own.verdicts.value, context, limit, fill_gaps)
   }
 
   // No match is lost, whatever the limit.
@@ -150,7 +151,8 @@ pub fn Tree.filter<Node: Copy, E>(
 
   // This shortens the search for a proof, which a user's release has to wait for.
   prove found.selection is some(own)
-    and own.why == search_marks(own.depths.value, own.verdicts.value, context, limit, fill_gaps)
+    and own.reasons
+      == search_reasons(own.depths.value, own.verdicts.value, context, limit, fill_gaps)
 
   found
 }
@@ -185,12 +187,12 @@ pub fn Tree.open<Node: Copy>(
     found.selection is some(was) and result.selection is some(now) and every row in found.rows {
       if row.node is :hidden(run) and run.position == position {
         end = position + run.nodes
-        why = range_list(0, was.why.size).map(at => {
+        reasons = range_list(0, was.reasons.size).map(at => {
           is_opened = is_picked(was.depths.value, was.verdicts.value, position, end, siblings, at)
-          if is_opened { some(opened_reason(was.verdicts.value, at)) } else { was.why[at] }
+          if is_opened { some(opened_reason(was.verdicts.value, at)) } else { was.reasons[at] }
         })
 
-        now.why == filled(was.depths.value, was.verdicts.value, why, was.fill_gaps)
+        now.reasons == filled(was.depths.value, was.verdicts.value, reasons, was.fill_gaps)
       }
     }
   }
@@ -217,15 +219,15 @@ pub fn Tree.show_more<Node: Copy>(self, found: Tree<Entry<Node>>, count: Size) -
   claim if succeeds {
     found.selection is some(was)
       and result.selection is some(now)
-      and is_raised(now.limit, was.limit, was.verdicts.value, was.why, count)
+      and is_raised(now.limit, was.limit, was.verdicts.value, was.reasons, count)
   }
 
   claim if succeeds and found.selection is some(was) and result.selection is some(now) {
-    why = range_list(0, was.why.size).map(at => {
-      limited_reason(@depths(), was.verdicts.value, was.context, now.limit, at) else was.why[at]
+    reasons = range_list(0, was.reasons.size).map(at => {
+      limited_reason(@depths(), was.verdicts.value, was.context, now.limit, at) else was.reasons[at]
     })
 
-    now.why == filled(@depths(), was.verdicts.value, why, was.fill_gaps)
+    now.reasons == filled(@depths(), was.verdicts.value, reasons, was.fill_gaps)
   }
 
   @cut(@selection_of(found).show_more(count))
@@ -240,7 +242,7 @@ OtherTree is Shown {
 
 fn Tree.selection_of(self, found: Tree<Entry<Node>>) -> read Selection fails OtherTree {
   from found
-  claim if succeeds { result.why.size == @rows.size }
+  claim if succeeds { result.reasons.size == @rows.size }
 
   some(earlier) = found.selection else fail OtherTree {}
   if earlier.depths.value != @depths() { fail OtherTree {} }
@@ -315,7 +317,7 @@ fn Tree.verdicts<Node, E>(self, test: fn(Node) -> Verdict fails E) -> List<Verdi
 
 // Fills any gaps, keeps the nodes that then have a reason, and counts the others into placeholders.
 fn Tree.cut<Node: Copy>(self, take selection: Selection) -> Tree<Entry<Node>> {
-  require selection.why.size == @rows.size
+  require selection.reasons.size == @rows.size
   proved require selection.depths.value == @depths()
   claim is_result(result, self)
   claim result.selection is some(own) and own.is_filled_from(old selection)
@@ -331,19 +333,19 @@ fn Tree.cut<Node: Copy>(self, take selection: Selection) -> Tree<Entry<Node>> {
       is_faithful(row, @rows, selection.depths.value) and is_selected(row, selection)
     }
 
-    invariant every at in 0..position { shows(rows, at) == (selection.why[at] is not none) }
+    invariant every at in 0..position { shows(rows, at) == (selection.reasons[at] is not none) }
 
     // A run that has just ended couldn't have gone on.
     invariant if position < @rows.size and rows.last() is some(last) and last.node is :hidden(_) {
       @rows[position].depth < last.depth
-        or (@rows[position].depth == last.depth and selection.why[position] is not none)
+        or (@rows[position].depth == last.depth and selection.reasons[position] is not none)
     }
 
     row = @rows[position]
-    entry: Entry<Node> = if selection.why[position] is some(reason) {
+    entry: Entry<Node> = if selection.reasons[position] is some(reason) {
       :kept(Kept { node: row.node, reason, position })
     } else {
-      :hidden(@hidden_run(selection.verdicts.value, selection.why, position))
+      :hidden(@hidden_run(selection.verdicts.value, selection.reasons, position))
     }
 
     proof count_splits(selection.verdicts.value, position, position + span(entry))
@@ -356,10 +358,10 @@ fn Tree.cut<Node: Copy>(self, take selection: Selection) -> Tree<Entry<Node>> {
 
 // Measures the run that starts with a hidden node. It ends at a node that's shown, or with the last
 // descendant of its parent.
-fn Tree.hidden_run(self, verdicts: [Verdict], why: [Reason?], position: Size) -> Placeholder {
-  require position < why.size, why.size == @rows.size, verdicts.size == @rows.size
-  require why[position] is none
-  proved require includes_ancestors(@depths(), why)
+fn Tree.hidden_run(self, verdicts: [Verdict], reasons: [Reason?], position: Size) -> Placeholder {
+  require position < reasons.size, reasons.size == @rows.size, verdicts.size == @rows.size
+  require reasons[position] is none
+  proved require includes_ancestors(@depths(), reasons)
 
   // So `cut` always moves on, and stays in range. This is kept short, since a user's `stet add` and
   // `stet release` don't get that from the longer claims.
@@ -370,13 +372,13 @@ fn Tree.hidden_run(self, verdicts: [Verdict], why: [Reason?], position: Size) ->
   claim result.matches == count_matches(verdicts, position, stop)
   claim result.openable
     == count_openable(@depths(), verdicts, @rows[position].depth, position, stop)
-  claim every at in position..stop { why[at] is none }
-  claim stop == @rows.size or @rows[stop].depth < @rows[position].depth or why[stop] is not none
+  claim every at in position..stop { reasons[at] is none }
+  claim stop == @rows.size or @rows[stop].depth < @rows[position].depth or reasons[stop] is not none
 
   spec var latest = position  // The run's last sibling so far.
   depth = @rows[position].depth
   var siblings: Size = 0, matches: Size = 0, openable: Size = 0, end = position
-  while end < @rows.size and why[end] is none and @rows[end].depth >= depth {
+  while end < @rows.size and reasons[end] is none and @rows[end].depth >= depth {
     invariant position <= latest <= end <= @rows.size and @rows[latest].depth == depth
     invariant siblings == @depths()[position..end].count_of(depth)
 

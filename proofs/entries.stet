@@ -15,12 +15,12 @@ proof fn count_splits(verdicts: [Verdict], middle: Int, end: Int) {
 // ends.
 spec fn has_runs_of<Node>(rows: [Row<Entry<Node>>], selected: Selection, position: Int) -> Bool {
   depths = selected.depths.value
-  is_run_start(depths, selected.why, position)
+  is_run_start(depths, selected.reasons, position)
       == (any row in rows { row.node is :hidden(run) and run.position == position })
     and every row in rows {
       if row.node is :hidden(run) and run.position == position {
         position < depths.size
-          and position + run.nodes == run_end(depths, selected.why, depths[position], position)
+          and position + run.nodes == run_end(depths, selected.reasons, depths[position], position)
       }
     }
 }
@@ -60,15 +60,16 @@ internal proof fn placeholder_is_run<Node>(
     0 <= index < found.rows.size,
     found.rows[index].node is :hidden(_)
 
-  spec why = selected.why
+  spec reasons = selected.reasons
   spec depths = selected.depths.value
   spec first = start(found.rows[index].node)
   spec end = first + span(found.rows[index].node)
-  claim is_run_start(depths, why, first) and end == run_end(depths, why, depths[first], first)
+  claim is_run_start(depths, reasons, first)
+    and end == run_end(depths, reasons, depths[first], first)
 
   if index + 1 < found.rows.size {
     prove start(found.rows[index + 1].node) == end
-    prove depths[end] < depths[first] or why[end] is not none
+    prove depths[end] < depths[first] or reasons[end] is not none
   }
 
   if index > 0 {
@@ -81,7 +82,7 @@ internal proof fn placeholder_is_run<Node>(
         placeholder_is_run(found, tree, selected, index - 1)
         prove previous < start(before.node)
         parent = last_within(depths, before.depth, start(before.node))
-        prove why[parent] is not none
+        prove reasons[parent] is not none
         prove previous == parent or is_above(depths, previous, parent)
       } else {
         prove previous == first - 1 or is_above(depths, previous, first - 1)
@@ -99,25 +100,28 @@ proof fn placeholders_are_runs<Node>(
   require is_result(found, tree), found.selection == selected
   claim has_runs_of(found.rows, selected, position)
 
-  why = selected.why
+  reasons = selected.reasons
   depths = selected.depths.value
   prove every index, row in found.rows {
     if row.node is :hidden(run) and run.position == position {
-      is_run_start(depths, why, position)
-        and position + run.nodes == run_end(depths, why, depths[position], position)
+      is_run_start(depths, reasons, position)
+        and position + run.nodes == run_end(depths, reasons, depths[position], position)
     }
   } by {
     placeholder_is_run(found, tree, selected, index)
   }
 
-  if is_run_start(depths, why, position) {
+  if is_run_start(depths, reasons, position) {
     row = found.rows[row_of(found.rows, position, found.rows.size)]
     prove start(row.node) <= position < start(row.node) + span(row.node)
     prove row.node is :hidden(_)
 
     // Any later node of the run would have a parent or a previous sibling in it.
     previous = last_within(depths, depths[position], position)
-    if start(row.node) < position { prove start(row.node) <= previous and why[previous] is none }
+    if start(row.node) < position {
+      prove start(row.node) <= previous and reasons[previous] is none
+    }
+
     prove start(row.node) == position
   }
 }

@@ -9,15 +9,15 @@ spec fn is_filled_twin(plain: Tree<Entry<Int>>, filled: Tree<Entry<Int>>, tree: 
     and is_result(filled, tree)
     and now.depths.value == was.depths.value
     and now.verdicts.value == was.verdicts.value
-    and now.why == terms.filled(was.depths.value, was.verdicts.value, was.why, true)
+    and now.reasons == terms.filled(was.depths.value, was.verdicts.value, was.reasons, true)
 }
 
-// Filling the gaps of a plain search gives the marks of a search with the option.
-proof fn marks_are_filled(depths: [Size], verdicts: [Verdict], context: Context, limit: Size?) {
+// Filling the gaps of a plain search gives the reasons of a search with the option.
+proof fn reasons_are_filled(depths: [Size], verdicts: [Verdict], context: Context, limit: Size?) {
   require depths.size == verdicts.size
 
-  spec plain = search_marks(depths, verdicts, context, limit, false)
-  claim search_marks(depths, verdicts, context, limit, true)
+  spec plain = search_reasons(depths, verdicts, context, limit, false)
+  claim search_reasons(depths, verdicts, context, limit, true)
     == terms.filled(depths, verdicts, plain, true)
 
   prove plain
@@ -25,10 +25,10 @@ proof fn marks_are_filled(depths: [Size], verdicts: [Verdict], context: Context,
 }
 
 // Any later node of a run has a parent or a previous sibling in it.
-proof fn run_starts_once(depths: [Size], why: [Reason?], first: Int, at: Int) {
-  require 0 <= first <= at < why.size, depths.size == why.size
-  require every k in first..at + 1 { why[k] is none and depths[k] >= depths[first] }
-  claim at == first or not is_run_start(depths, why, at)
+proof fn run_starts_once(depths: [Size], reasons: [Reason?], first: Int, at: Int) {
+  require 0 <= first <= at < reasons.size, depths.size == reasons.size
+  require every k in first..at + 1 { reasons[k] is none and depths[k] >= depths[first] }
+  claim at == first or not is_run_start(depths, reasons, at)
 }
 
 // Two rows that start at the same node also end together.
@@ -48,9 +48,9 @@ proof fn row_lines_up(
       and filled.selection is some(now)
       and plain.rows[index].node is :hidden(run) {
     placeholder_is_run(plain, tree, was, index)
-    if not is_gap(was.depths.value, was.verdicts.value, was.why, run.position) {
-      prove every at in run.position..run.position + run.nodes { now.why[at] is none } by {
-        run_starts_once(was.depths.value, was.why, run.position, at)
+    if not is_gap(was.depths.value, was.verdicts.value, was.reasons, run.position) {
+      prove every at in run.position..run.position + run.nodes { now.reasons[at] is none } by {
+        run_starts_once(was.depths.value, was.reasons, run.position, at)
       }
 
       placeholder_is_run(filled, tree, now, index)

@@ -129,9 +129,9 @@ pub proof fn ancestors_have_reasons(
   depths: [Size],
   verdicts: [Verdict],
   context: Context,
-  why: [Reason?],
+  reasons: [Reason?],
 ) {
-  require bars_whole_branches(depths, verdicts), why.size == depths.size
-  require every at in 0..depths.size { why[at] == true_reason(depths, verdicts, context, at) }
-  claim includes_ancestors(depths, why)
+  require bars_whole_branches(depths, verdicts), reasons.size == depths.size
+  require every at in 0..depths.size { reasons[at] == true_reason(depths, verdicts, context, at) }
+  claim includes_ancestors(depths, reasons)
 }

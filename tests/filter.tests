@@ -37,7 +37,7 @@ test "a branch that's kept is shown whole, apart from what's barred" {
     == "a* matched; .b in_branch; ..c in_branch; .[1 2 0 0 @3]; .f in_branch; [1 1 0 1 @6]"
 }
 
-test "a match in a kept branch is still marked as one, with its path" {
+test "a match in a kept branch is still shown as one, with its path" {
   expect filtered("a*; .b; ..c+; ...d") == "a* matched; .b ancestor; ..c+ matched; ...d in_branch"
 }
 

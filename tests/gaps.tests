@@ -76,7 +76,7 @@ test "a barred node never fills a gap, in a search or after a step" {
   expect tree.show_more(tree.filter(verdict, limit: 0, fill_gaps: true), 1).rows == found.rows
 }
 
-test "a match past the limit that fills a gap is marked as one, and isn't one more to show" {
+test "a match past the limit that fills a gap is shown as one, and isn't one more to show" {
   tree = from_outline("Teas; .Green tea; Cup; Pot; Teapot")
   found = tree.filter(verdict, limit: 1, fill_gaps: true)
   expect written(found) == "Teas matched; .Green tea matched; [3 3 1 3 @2]"

@@ -58,7 +58,7 @@ test "only the first matches are shown, and the rest are counted" {
 
 const beside_first = first_match + ".[1 2 0 0 @3]; .Water sibling; .Black tea matched; "
 
-test "a match past the limit is marked as one where it's context" {
+test "a match past the limit is shown as one where it's context" {
   expect page(search(1, Context { after: 2 })) == beside_first + "[2 7 1 1 @7]"
 }
 

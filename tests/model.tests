@@ -37,13 +37,13 @@ fn reasons_in(family: [Topic], above: [Topic], context: Context) -> List<Reason?
   })
 }
 
-fn rows_for(family: [Topic], depth: Size, why: [Reason?]) -> List<Row<Entry<Int>>> {
+fn rows_for(family: [Topic], depth: Size, reasons: [Reason?]) -> List<Row<Entry<Int>>> {
   var rows = List<Row<Entry<Int>>>()
-  for run in family.chunks_by(topic => if why[topic.id] is none { -1 } else { topic.id }) {
+  for run in family.chunks_by(topic => if reasons[topic.id] is none { -1 } else { topic.id }) {
     first = run[0]
-    if why[first.id] is some(reason) {
+    if reasons[first.id] is some(reason) {
       rows.push(Row { depth, node: :kept(Kept { node: first.id, reason, position: first.id }) })
-      rows.append(rows_for(first.subtopics, depth + 1, why))
+      rows.append(rows_for(first.subtopics, depth + 1, reasons))
     } else {
       hidden = Placeholder {
         siblings: run.size,
@@ -73,21 +73,21 @@ fn Model.matches(self) -> List<Int> { @roots.flat_map(matches_in) }
 fn Model.reasons(self) -> List<Reason?> {
   matches = @matches()
   first = matches.first_items(@limit else matches.size)
-  var why = reasons_in(@roots.map(root => with_only(root, first)), [], @context)
-  for id in @opened { why[id] = why[id] else :opened }
+  var reasons = reasons_in(@roots.map(root => with_only(root, first)), [], @context)
+  for id in @opened { reasons[id] = reasons[id] else :opened }
   if @fill_gaps {
-    for row in rows_for(@roots, 0, why) {
+    for row in rows_for(@roots, 0, reasons) {
       if row.node is :hidden(run) and run.nodes == 1 and run.openable == 1 {
-        why[run.position] = :filler
+        reasons[run.position] = :filler
       }
     }
   }
 
   for id in matches {
-    if why[id] is not none { why[id] = :matched }
+    if reasons[id] is not none { reasons[id] = :matched }
   }
 
-  why
+  reasons
 }
 
 fn Model.rows(self) -> List<Row<Entry<Int>>> { rows_for(@roots, 0, @reasons()) }
@@ -113,8 +113,8 @@ fn Model.open(self, run: Placeholder, siblings: Siblings) -> Model {
 
 fn Model.show_more(self, count: Size) -> Model {
   if count == 0 { return self }
-  why = @reasons()
-  last = @matches().filter(id => why[id] is none).get(count - 1)
+  reasons = @reasons()
+  last = @matches().filter(id => reasons[id] is none).get(count - 1)
     else return Model { ..self, limit: none }
   Model { ..self, limit: @matches().count(id => id <= last) }
 }
