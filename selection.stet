@@ -4,6 +4,7 @@
 part proofs/selection
 
 import ./reasons { Context, Reason, Verdict, ancestors_have_reasons, find_reasons, is_match }
+import ./runs { measure_run, starts_run }
 import ./terms {
   count_openable, are_near, bars_whole_branches, filled, gap_reason, count_hidden_matches,
   count_matches, includes_ancestors, is_above, is_gap, is_match_at, is_past, is_picked, is_raised,
@@ -90,71 +91,42 @@ pub fn Selection.open(self, position: Int, siblings: Siblings) -> Selection fail
     }
   }
 
-  if not @starts_run(position) { fail NoPlaceholder { position } }
-  openable = @openable_from(position)
-  chosen = match siblings {
-    :all => openable[..]
-    :first(count) => openable.first_items(count)
-    :last(count) => openable.last_items(count)
-  }
+  if not starts_run(@depths.value, @reasons, position) { fail NoPlaceholder { position } }
+  run = measure_run(@depths.value, @verdicts.value, @reasons, position)
+  depth = @depths[position]
+  end = position + run.nodes
 
-  // So counting from the end of the run picks the same siblings as `last_items` does.
-  spec depth = @depths[position]
-  spec end = run_end(@depths.value, @reasons, depth, position)
+  // The openable siblings are numbered from 0, and those in from..to are opened.
+  from = if siblings is :last(count) { run.openable - count } else { 0 }
+  to = if siblings is :first(count) { min(count, run.openable) } else { run.openable }
+
+  // So counting from either end of the run picks the same siblings.
   prove every at in position..end {
     count_openable(@depths.value, @verdicts.value, depth, position, end)
       == count_openable(@depths.value, @verdicts.value, depth, position, at + 1)
         + count_openable(@depths.value, @verdicts.value, depth, at + 1, end)
   }
 
-  var reasons = @reasons
-  for done, at in chosen {
+  var reasons = @reasons, number = 0
+  for at in position..end {
+    invariant number == count_openable(@depths.value, @verdicts.value, depth, position, at)
     invariant reasons.size == @reasons.size and every other, reason in reasons {
-      reason
-        == if chosen[..done].has(other) {
-          opened_reason(@verdicts.value, other)
-        } else {
-          @reasons[other]
-        }
+      is_done =
+        other < at and is_picked(@depths.value, @verdicts.value, position, end, siblings, other)
+      reason == if is_done { opened_reason(@verdicts.value, other) } else { @reasons[other] }
     }
 
-    reasons[at] = if is_match(@verdicts[at]) { :matched } else { :opened }
+    if number == to { break }
+    if @depths[at] == depth and @verdicts[at] is not :bar {
+      if number >= from {
+        reasons[at] = if is_match(@verdicts[at]) { :matched } else { :opened }
+      }
+
+      number += 1
+    }
   }
 
   Selection { ..self, reasons }
-}
-
-// A run starts at a hidden node if its previous sibling is shown, or for a first child, its parent.
-fn Selection.starts_run(self, position: Int) -> Bool {
-  // So `open` stays in range. A user's release doesn't get that from the longer claim.
-  claim if result { 0 <= position < @reasons.size }
-
-  claim result == is_run_start(@depths.value, @reasons, position)
-
-  if not 0 <= position < @reasons.size or @reasons[position] is not none { return false }
-  previous =
-    @depths[..position].find_last_where(depth => depth <= @depths[position]) else return true
-  @reasons[previous] is not none
-}
-
-// The siblings that aren't barred, in the run that starts here.
-fn Selection.openable_from(self, position: Size) -> List<Size> {
-  require position < @reasons.size
-
-  // So `open` stays in range. A user's release doesn't get that from the longer claim.
-  claim result.all(at => at < @reasons.size)
-
-  spec end = run_end(@depths.value, @reasons, @depths[position], position)
-  claim lists_openable(result, @depths.value, @verdicts.value, position, end)
-
-  depth = @depths[position]
-  var openable = List<Size>(), at = position
-  while at < @reasons.size and @reasons[at] is none and @depths[at] >= depth {
-    if @depths[at] == depth and @verdicts[at] is not :bar { openable.push(at) }
-    at += 1
-  }
-
-  openable
 }
 
 pub fn Selection.show_more(self, count: Size) -> Selection {
@@ -229,23 +201,17 @@ pub fn Selection.fill(edit self) {
     // It never stops inside a run.
     invariant if at < before.size and before[at] is none { is_run_start(@depths.value, before, at) }
 
-    end = end_of_run(@depths.value, @reasons, at)
-    if end == at + 1 and @verdicts[at] is not :bar {
-      @reasons[at] = if is_match(@verdicts[at]) { :matched } else { :filler }
+    if @reasons[at] is none {
+      nodes = measure_run(@depths.value, @verdicts.value, @reasons, at).nodes
+      if nodes == 1 and @verdicts[at] is not :bar {
+        @reasons[at] = if is_match(@verdicts[at]) { :matched } else { :filler }
+      }
+
+      at += nodes
+    } else {
+      at += 1
     }
-
-    at = max(end, at + 1)
   }
-}
-
-// Where the run of hidden nodes from `start` on ends. It's empty if that node is shown.
-fn end_of_run(depths: [Size], reasons: [Reason?], start: Size) -> Size {
-  require start < reasons.size, depths.size == reasons.size
-  claim result == run_end(depths, reasons, depths[start], start)
-
-  var end = start
-  while end < reasons.size and reasons[end] is none and depths[end] >= depths[start] { end += 1 }
-  end
 }
 
 // Returns each node's reason in a search with this limit.

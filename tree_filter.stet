@@ -8,6 +8,7 @@ must only panic explicitly
 part tree, tree_terms, entry_terms, proofs/tree, proofs/entries
 
 import ./reasons { is_match }
+import ./runs { measure_run }
 import ./selection { Selection }
 import ./terms {
   count_openable, filled, count_matches, includes_ancestors, is_above, is_gap, is_match_at,
@@ -345,7 +346,9 @@ fn Tree.cut<Node: Copy>(self, take selection: Selection) -> Tree<Entry<Node>> {
     entry: Entry<Node> = if selection.reasons[position] is some(reason) {
       :kept(Kept { node: row.node, reason, position })
     } else {
-      :hidden(@hidden_run(selection.verdicts.value, selection.reasons, position))
+      :hidden(
+        measure_run(selection.depths.value, selection.verdicts.value, selection.reasons, position)
+      )
     }
 
     proof count_splits(selection.verdicts.value, position, position + span(entry))
@@ -354,45 +357,4 @@ fn Tree.cut<Node: Copy>(self, take selection: Selection) -> Tree<Entry<Node>> {
   }
 
   Tree { rows, selection }
-}
-
-// Measures the run that starts with a hidden node. It ends at a node that's shown, or with the last
-// descendant of its parent.
-fn Tree.hidden_run(self, verdicts: [Verdict], reasons: [Reason?], position: Size) -> Placeholder {
-  require position < reasons.size, reasons.size == @rows.size, verdicts.size == @rows.size
-  require reasons[position] is none
-  proved require includes_ancestors(@depths(), reasons)
-
-  // So `cut` always moves on, and stays in range. This is kept short, since a user's `stet add` and
-  // `stet release` don't get that from the longer claims.
-  claim 0 < result.nodes <= @rows.size - position
-
-  spec stop = position + result.nodes
-  claim result.position == position and is_run(result, @depths())
-  claim result.matches == count_matches(verdicts, position, stop)
-  claim result.openable
-    == count_openable(@depths(), verdicts, @rows[position].depth, position, stop)
-  claim every at in position..stop { reasons[at] is none }
-  claim stop == @rows.size or @rows[stop].depth < @rows[position].depth or reasons[stop] is not none
-
-  spec var latest = position  // The run's last sibling so far.
-  depth = @rows[position].depth
-  var siblings: Size = 0, matches: Size = 0, openable: Size = 0, end = position
-  while end < @rows.size and reasons[end] is none and @rows[end].depth >= depth {
-    invariant position <= latest <= end <= @rows.size and @rows[latest].depth == depth
-    invariant siblings == @depths()[position..end].count_of(depth)
-
-    spec latest = if @rows[end].depth == depth { end } else { latest }
-    if is_match(verdicts[end]) { matches += 1 }
-    if @rows[end].depth == depth {
-      siblings += 1
-      if verdicts[end] is not :bar { openable += 1 }
-    }
-
-    end += 1
-  }
-
-  // A deeper node that's shown would have a hidden ancestor, so the run can't stop inside a branch.
-  prove if end < @rows.size and @rows[end].depth > depth { is_above(@depths(), latest, end) }
-  Placeholder { siblings, nodes: end - position, matches, openable, position }
 }

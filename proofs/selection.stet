@@ -2,32 +2,6 @@
 
 part of selection
 
-// Whether these are the positions of the openable siblings in start..end, in order.
-spec fn lists_openable(
-  listed: [Size],
-  depths: [Size],
-  verdicts: [Verdict],
-  start: Int,
-  end: Int,
-) -> Bool {
-  require 0 <= start < depths.size, end <= depths.size, depths.size == verdicts.size
-
-  depth = depths[start]
-  listed.size == count_openable(depths, verdicts, depth, start, end)
-    and (every rank, at in listed {
-      start <= at < end
-        and depths[at] == depth
-        and verdicts[at] != :bar
-        and count_openable(depths, verdicts, depth, start, at) == rank
-    })
-    and every at in start..end {
-      if depths[at] == depth and verdicts[at] != :bar {
-        rank = count_openable(depths, verdicts, depth, start, at)
-        rank < listed.size and listed[rank] == at
-      }
-    }
-}
-
 spec fn is_no_lower(limit: Size?, other: Size?) -> Bool {
   if limit is some(most) { other is some(least) and least <= most } else { true }
 }
