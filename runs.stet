@@ -29,8 +29,8 @@ pub fn measure_run(
   require depths.size == reasons.size, verdicts.size == reasons.size
   require position < reasons.size, reasons[position] is none
 
-  // So `cut` always moves on, and stays in range. This is kept short, since a user's `stet add` and
-  // `stet release` don't get that from the longer claims.
+  // So `result_for` always moves on, and stays in range. This is kept short, since a user's
+  // `stet add` and `stet release` don't get that from the longer claims.
   claim 0 < result.nodes <= reasons.size - position
 
   spec stop = run_end(depths, reasons, depths[position], position)

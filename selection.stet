@@ -179,32 +179,39 @@ fn Selection.raised_limit(self, count: Size) -> Size? {
   none
 }
 
-// If the search asked for it, shows each hidden node that's a whole run by itself. A barred one
-// stays hidden, and a match gets the reason :matched so that it's still counted.
-pub fn Selection.fill(edit self) {
-  claim @reasons.size == (old self).reasons.size
-  claim @is_filled_from(old self)
+// Returns the same selection, with its gaps filled if the search asked for that.
+pub fn Selection.with_gaps_filled(take self) -> Selection {
+  claim result.reasons.size == (old self).reasons.size
+  claim result.is_filled_from(old self) and result.has_nothing_to_fill()
 
-  // Filling one gap makes no other.
-  claim @has_nothing_to_fill()
+  if @fill_gaps { fill(@depths.value, @verdicts.value, edit @reasons) }
+  self
+}
 
-  if not @fill_gaps { return }
-  spec before = @reasons
+// Shows each hidden node that's a whole run by itself. A barred one stays hidden, and a match gets
+// the reason :matched so that it's still counted.
+fn fill(depths: [Size], verdicts: [Verdict], edit reasons: List<Reason?>) {
+  require depths.size == reasons.size, verdicts.size == reasons.size
+  proved require includes_ancestors(depths, reasons)
+  claim reasons.size == depths.size
+  claim reasons == filled(depths, verdicts, old reasons, true)
+
+  spec before = reasons
   var at: Size = 0
-  while at < @reasons.size {
-    invariant at <= @reasons.size and @reasons.size == before.size
-    invariant every other, reason in @reasons {
-      is_filled = other < at and is_gap(@depths.value, @verdicts.value, before, other)
-      reason == if is_filled { gap_reason(@verdicts.value, other) } else { before[other] }
+  while at < reasons.size {
+    invariant at <= reasons.size and reasons.size == before.size
+    invariant every other, reason in reasons {
+      is_filled = other < at and is_gap(depths, verdicts, before, other)
+      reason == if is_filled { gap_reason(verdicts, other) } else { before[other] }
     }
 
     // It never stops inside a run.
-    invariant if at < before.size and before[at] is none { is_run_start(@depths.value, before, at) }
+    invariant if at < before.size and before[at] is none { is_run_start(depths, before, at) }
 
-    if @reasons[at] is none {
-      nodes = measure_run(@depths.value, @verdicts.value, @reasons, at).nodes
-      if nodes == 1 and @verdicts[at] is not :bar {
-        @reasons[at] = if is_match(@verdicts[at]) { :matched } else { :filler }
+    if reasons[at] is none {
+      nodes = measure_run(depths, verdicts, reasons, at).nodes
+      if nodes == 1 and verdicts[at] is not :bar {
+        reasons[at] = if is_match(verdicts[at]) { :matched } else { :filler }
       }
 
       at += nodes

@@ -148,7 +148,8 @@ pub fn Tree.filter<Node: Copy, E>(
     result.rows.sum(row => matches_in(row.node)) == result.total_matches()
   }
 
-  found = @cut(Selection.new(@depths(), @verdicts(test), context, limit, fill_gaps))
+  selection = Selection.new(@depths(), @verdicts(test), context, limit, fill_gaps)
+  found = @result_for(selection.with_gaps_filled())
 
   // This shortens the search for a proof, which a user's release has to wait for.
   prove found.selection is some(own)
@@ -203,7 +204,7 @@ pub fn Tree.open<Node: Copy>(
     placeholders_are_runs(found, self, earlier, position)
   }
 
-  @cut(earlier.open(position, siblings))
+  @result_for(earlier.open(position, siblings).with_gaps_filled())
 }
 
 // Returns a new result, whose limit is just high enough to take in the first `count` matches that
@@ -231,7 +232,7 @@ pub fn Tree.show_more<Node: Copy>(self, found: Tree<Entry<Node>>, count: Size) -
     now.reasons == filled(@depths(), was.verdicts.value, reasons, was.fill_gaps)
   }
 
-  @cut(@selection_of(found).show_more(count))
+  @result_for(@selection_of(found).show_more(count).with_gaps_filled())
 }
 
 // The result didn't come from a search of this tree. Only the trees' shapes can be compared.
@@ -316,14 +317,13 @@ fn Tree.verdicts<Node, E>(self, test: fn(Node) -> Verdict fails E) -> List<Verdi
   verdicts
 }
 
-// Fills any gaps, keeps the nodes that then have a reason, and counts the others into placeholders.
-fn Tree.cut<Node: Copy>(self, take selection: Selection) -> Tree<Entry<Node>> {
+// Makes a row for each node that has a reason, and a placeholder for each run of the others.
+fn Tree.result_for<Node: Copy>(self, take selection: Selection) -> Tree<Entry<Node>> {
   require selection.reasons.size == @rows.size
-  proved require selection.depths.value == @depths()
+  proved require selection.depths.value == @depths() and selection.has_nothing_to_fill()
   claim is_result(result, self)
-  claim result.selection is some(own) and own.is_filled_from(old selection)
+  claim identical(result.selection, some(old selection))
 
-  selection.fill()
   var rows = List<Row<Entry<Node>>>(), position: Size = 0
   while position < @rows.size {
     // The rows so far stand for exactly the nodes that have been passed.
