@@ -1,4 +1,4 @@
-// The terms and lemmas that only the proofs in selection.stet need.
+// The terms and lemmas that only the proofs in selection.stet and its parts need.
 
 part of selection
 
