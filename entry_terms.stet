@@ -19,6 +19,24 @@ internal spec fn shows<Node>(rows: [Row<Entry<Node>>], position: Int) -> Bool {
   any row in rows { row.node is :kept(kept) and kept.position == position }
 }
 
+// Every ancestor of a node that's shown is shown too.
+spec fn shows_ancestors<Node>(rows: [Row<Entry<Node>>], depths: [Size]) -> Bool {
+  every at in 0..depths.size {
+    every top in 0..at {
+      if shows(rows, at) and is_above(depths, top, at) { shows(rows, top) }
+    }
+  }
+}
+
+// Whether the test bars this node, or one of its ancestors.
+spec fn Tree.is_barred<Node, E>(self, test: fn(Node) -> Verdict fails E, at: Int) -> Bool {
+  require 0 <= at < @rows.size
+
+  any top in 0..at + 1 {
+    is_in_branch(@depths(), top, at) and test(@rows[top].node) returns :bar
+  }
+}
+
 // The entries stand for the positions up to `end`, each once and in order.
 internal spec fn covers<Node>(rows: [Row<Entry<Node>>], end: Int) -> Bool {
   end == (if rows.last() is some(last) { start(last.node) + span(last.node) } else { 0 })
@@ -92,23 +110,35 @@ internal spec fn is_selected<Node>(row: Row<Entry<Node>>, selected: Selection) -
   }
 }
 
-// The rows show just the nodes of this tree that have a reason in the result's selection, and count
-// the others. Selection's own claims say that those reasons are true, include all ancestors and
-// respect the bars.
+// What holds of every result, whether it's from a search of this tree or from a later step.
 internal spec fn is_result<Node>(found: Tree<Entry<Node>>, tree: Tree<Node>) -> Bool {
   selected = found.selection else return false
   depths = selected.depths.value
   depths.size == tree.rows.size
     and (every at, row in tree.rows { depths[at] == row.depth })
-    and covers(found.rows, tree.rows.size)
-    and has_longest_runs(found.rows)
-    and selected.has_nothing_to_fill()
-    and (every row in found.rows {
-      is_faithful(row, tree.rows, depths) and is_selected(row, selected)
-    })
-    and (every at, reason in selected.reasons { shows(found.rows, at) == (reason is not none) })
-    and found.rows.sum(row => span(row.node)) == tree.rows.size
-    and found.rows.sum(row => matches_in(row.node)) == selected.total
+    and keeps_order(found.rows, tree.rows, depths)
+    and counts_add_up(found.rows, tree.rows.size, selected.total)
+    and shows_selection(found.rows, selected)
+}
+
+// The entries are the original nodes and whole runs of them, in order and at the same depths.
+spec fn keeps_order<Node>(rows: [Row<Entry<Node>>], original: [Row<Node>], depths: [Size]) -> Bool {
+  covers(rows, original.size)
+    and has_longest_runs(rows)
+    and every row in rows { is_faithful(row, original, depths) }
+}
+
+// Each node and each match is either shown, or counted in a placeholder.
+spec fn counts_add_up<Node>(rows: [Row<Entry<Node>>], nodes: Int, matches: Int) -> Bool {
+  rows.sum(row => span(row.node)) == nodes and rows.sum(row => matches_in(row.node)) == matches
+}
+
+// A node is shown exactly if the selection has a reason for it. Selection's own claims say that
+// those reasons are true, include all ancestors and respect the bars.
+spec fn shows_selection<Node>(rows: [Row<Entry<Node>>], selected: Selection) -> Bool {
+  selected.has_nothing_to_fill()
+    and (every row in rows { is_selected(row, selected) })
+    and every at, reason in selected.reasons { shows(rows, at) == (reason is not none) }
 }
 
 // They come from the same search, and the later one hides no node that the earlier one showed.

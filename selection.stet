@@ -10,7 +10,7 @@ import ./runs { measure_run, starts_run }
 import ./terms {
   count_openable, are_near, bars_whole_branches, filled, gap_reason, count_hidden_matches,
   count_matches, includes_ancestors, is_above, is_gap, is_match_at, is_past, is_picked, is_raised,
-  is_run_start, is_justified, limited_reason, opened_reason, run_end, up_to,
+  is_run_start, is_justified, limited_reason, opened_reason, run_end, search_reasons, up_to,
 }
 
 // Each list has an item for every node of the original tree. The results that come from one search
@@ -64,6 +64,21 @@ pub fn Selection.new(
     fill_gaps,
     reasons,
   }
+}
+
+// Whether this is what a search with these verdicts and options selects, before any step.
+pub spec fn Selection.is_search(
+  self,
+  verdicts: [Verdict],
+  context: Context,
+  limit: Size?,
+  fill_gaps: Bool,
+) -> Bool {
+  @verdicts.value == verdicts
+    and @context == context
+    and @limit == limit
+    and @fill_gaps == fill_gaps
+    and @reasons == search_reasons(@depths.value, @verdicts.value, context, limit, fill_gaps)
 }
 
 // Whether they have the same tree, verdicts and options, apart from the limit.

@@ -67,96 +67,41 @@ pub fn Tree.filter<Node: Copy, E>(
 ) -> Tree<Entry<Node>> fails E {
   claim terminates
 
-  // The nodes that are shown and those that are counted add up to the original tree.
-  claim if succeeds { result.rows.sum(row => span(row.node)) == @rows.size }
-
-  // The entries are the original nodes and whole runs of them, in order and at the same depths.
-  claim if succeeds { covers(result.rows, @rows.size) }
-  claim if succeeds {
-    every row in result.rows { is_faithful(row, @rows, @depths()) }
-  }
-
-  // A placeholder is never followed by another among its siblings.
-  claim if succeeds { has_longest_runs(result.rows) }
+  // Siblings stay in their order, and the nodes shown plus the counts in the placeholders equal the
+  // size of the tree. `open` and `show_more` keep this true.
+  claim if succeeds { is_result(result, self) }
 
   // A node that's shown has all of its ancestors.
+  claim if succeeds { shows_ancestors(result.rows, @depths()) }
+
+  // Nothing in a barred branch is shown.
   claim if succeeds {
     every at in 0..@rows.size {
-      every top in 0..at {
-        if shows(result.rows, at) and is_above(@depths(), top, at) { shows(result.rows, top) }
-      }
+      if @is_barred(test, at) { not shows(result.rows, at) }
     }
   }
 
-  // If the test bars a node, then neither it nor anything below it is shown.
-  claim if succeeds {
-    every at in 0..@rows.size {
-      every top in 0..at + 1 {
-        if is_in_branch(@depths(), top, at) and test(@rows[top].node) returns :bar {
-          not shows(result.rows, at)
-        }
-      }
-    }
-  }
-
-  // Within the limit, a node that the test keeps is shown, unless it bars one of its ancestors.
+  // Every match within the limit is shown.
   claim if succeeds {
     every at in 0..@rows.size {
       if test(@rows[at].node) returns verdict and verdict is :keep | :keep_branch {
-        shows(result.rows, at) or is_past(@verdicts(test), limit, at) or any top in 0..at {
-          is_above(@depths(), top, at) and test(@rows[top].node) returns :bar
-        }
+        shows(result.rows, at) or @is_barred(test, at) or is_past(@verdicts(test), limit, at)
       }
     }
   }
 
-  // A node is shown exactly if it has a reason to be, and is given that reason.
-  claim if succeeds {
-    every at in 0..@rows.size {
-      shows(result.rows, at)
-        == (search_reasons(@depths(), @verdicts(test), context, limit, fill_gaps)[at] is not none)
-    }
-  }
-
-  claim if succeeds {
-    every row in result.rows {
-      if row.node is :kept(kept) {
-        search_reasons(@depths(), @verdicts(test), context, limit, fill_gaps)[kept.position]
-          == kept.reason
-      }
-    }
-  }
-
-  // So the claims of `open` and `show_more` apply to it.
-  claim if succeeds { is_result(result, self) }
-  claim if succeeds {
-    result.selection is some(own)
-      and own.verdicts.value == @verdicts(test)
-      and own.context == context
-      and own.limit == limit
-      and own.fill_gaps == fill_gaps
-      and own.reasons
-        == search_reasons(own.depths.value, own.verdicts.value, context, limit, fill_gaps)
-  }
-
-  // No match is lost, whatever the limit.
+  // The total counts every match, whatever the limit.
   claim if succeeds {
     result.total_matches() == count_matches(@verdicts(test), 0, @rows.size)
   }
 
+  // Each node has the reason that this search gives it, and the result remembers the search.
   claim if succeeds {
-    result.rows.sum(row => matches_in(row.node)) == result.total_matches()
+    result.selection is some(own) and own.is_search(@verdicts(test), context, limit, fill_gaps)
   }
 
   selection = Selection.new(@depths(), @verdicts(test), context, limit, fill_gaps)
-  found = @result_for(selection.with_gaps_filled())
-
-  // This shortens the search for a proof, which a user's release has to wait for.
-  prove found.selection is some(own)
-    and own.reasons
-      == search_reasons(own.depths.value, own.verdicts.value, context, limit, fill_gaps)
-
-  found
+  @result_for(selection.with_gaps_filled())
 }
 
 // How many matches the search found, whether or not they're shown. It's 0 if this isn't a result.
@@ -268,11 +213,7 @@ fn Tree.verdicts<Node, E>(self, test: fn(Node) -> Verdict fails E) -> List<Verdi
 
   claim if succeeds {
     every at in 0..@rows.size {
-      if result[at] == :bar {
-        any top in 0..at + 1 {
-          is_in_branch(@depths(), top, at) and test(@rows[top].node) returns :bar
-        }
-      }
+      if result[at] == :bar { @is_barred(test, at) }
     }
   }
 
