@@ -3,6 +3,7 @@
 
 part proofs/proved, proofs/search, proofs/gaps
 
+import ./runs
 import ./selection { Selection }
 import ./terms {
   is_above, is_gap, is_match_at, is_in_branch, is_run_start, limited_reason, search_reasons,
@@ -113,12 +114,9 @@ pub fn search_both_ways(
 
   plain = tree.filter(test, context, limit)
   filled = tree.filter(test, context, limit, fill_gaps: true)
-  prove is_filled_twin(plain, filled, tree) by {
-    if plain.selection is some(was) {
-      reasons_are_filled(was.depths.value, was.verdicts.value, context, limit)
-    }
-  }
-
+  prove plain.selection is some(was)
+    and was.reasons == search_reasons(was.depths.value, was.verdicts.value, context, limit)
+  prove is_filled_twin(plain, filled, tree)
   proof rows_line_up(plain, filled, tree, plain.rows.size)
   Searches { plain, filled }
 }

@@ -1,7 +1,12 @@
 // Where a run of hidden siblings starts and ends, and what's in it.
 
+part proofs/runs
+
 import ./reasons { Reason, Verdict, is_match }
-import ./terms { count_matches, count_openable, is_run_start, run_end }
+import ./terms {
+  count_matches, count_openable, filled, includes_ancestors, is_above, is_gap, is_run_start,
+  run_end,
+}
 import ./tree_filter { Placeholder }
 
 // A run starts at a hidden node if its previous sibling is shown, or for a first child, its parent.

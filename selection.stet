@@ -8,9 +8,10 @@ part selection/limit, selection/steps, selection/filling, proofs/selection
 import ./reasons { Context, Reason, Verdict, ancestors_have_reasons, find_reasons, is_match }
 import ./runs { measure_run, starts_run }
 import ./terms {
-  count_openable, are_near, bars_whole_branches, filled, gap_reason, count_hidden_matches,
-  count_matches, includes_ancestors, is_above, is_gap, is_match_at, is_past, is_picked, is_raised,
-  is_run_start, is_justified, limited_reason, opened_reason, run_end, search_reasons, up_to,
+  after_opening, after_raising, count_openable, are_near, bars_whole_branches, filled, gap_reason,
+  count_hidden_matches, count_matches, includes_ancestors, is_above, is_gap, is_match_at, is_past,
+  is_picked, is_raised, is_run_start, is_justified, limited_reason, opened_reason, run_end,
+  search_reasons, up_to,
 }
 
 // Each list has an item for every node of the original tree. The results that come from one search
@@ -49,9 +50,7 @@ pub fn Selection.new(
 
   claim result.depths.value == old depths and result.verdicts.value == old verdicts
   claim result.context == context and result.limit == limit and result.fill_gaps == fill_gaps
-  claim every at, reason in result.reasons {
-    reason == limited_reason(old depths, old verdicts, context, limit, at)
-  }
+  claim result.reasons == search_reasons(result.depths.value, result.verdicts.value, context, limit)
 
   reasons = select(depths, verdicts, context, limit)
   total = verdicts.count(is_match)
@@ -74,11 +73,12 @@ pub spec fn Selection.is_search(
   limit: Size?,
   fill_gaps: Bool,
 ) -> Bool {
+  unfilled = search_reasons(@depths.value, @verdicts.value, context, limit)
   @verdicts.value == verdicts
     and @context == context
     and @limit == limit
     and @fill_gaps == fill_gaps
-    and @reasons == search_reasons(@depths.value, @verdicts.value, context, limit, fill_gaps)
+    and @reasons == filled(@depths.value, @verdicts.value, unfilled, fill_gaps)
 }
 
 // Whether they have the same tree, verdicts and options, apart from the limit.

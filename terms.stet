@@ -236,20 +236,17 @@ pub spec fn filled(
   })
 }
 
-// Each node's reason in a new search.
+// Each node's reason in a new search, before any gaps are filled.
 pub spec fn search_reasons(
   depths: [Size],
   verdicts: [Verdict],
   context: Context,
   limit: Size?,
-  fill_gaps: Bool,
 ) -> [Reason?] {
   require depths.size == verdicts.size
   claim result.size == depths.size
 
-  reasons =
-    range_list(0, depths.size).map(at => limited_reason(depths, verdicts, context, limit, at))
-  filled(depths, verdicts, reasons, fill_gaps)
+  range_list(0, depths.size).map(at => limited_reason(depths, verdicts, context, limit, at))
 }
 
 // Whether this node is one of the siblings to open, in the run start..end.
@@ -269,6 +266,39 @@ pub spec fn is_picked(
       :first(count) => count_openable(depths, verdicts, depths[start], start, at) < count
       :last(count) => count_openable(depths, verdicts, depths[start], at + 1, end) < count
     }
+}
+
+// The same reasons, and one for each sibling that's picked from the run start..end.
+pub spec fn after_opening(
+  depths: [Size],
+  verdicts: [Verdict],
+  reasons: [Reason?],
+  start: Int,
+  end: Int,
+  siblings: Siblings,
+) -> [Reason?] {
+  claim result.size == reasons.size
+
+  range_list(0, reasons.size).map(at => {
+    is_opened = is_picked(depths, verdicts, start, end, siblings, at)
+    if is_opened { some(opened_reason(verdicts, at)) } else { reasons[at] }
+  })
+}
+
+// Each node has the reason that a search with this limit gives it, or else is as it was.
+pub spec fn after_raising(
+  depths: [Size],
+  verdicts: [Verdict],
+  reasons: [Reason?],
+  context: Context,
+  limit: Size?,
+) -> [Reason?] {
+  require depths.size == reasons.size, verdicts.size == reasons.size
+  claim result.size == reasons.size
+
+  range_list(0, reasons.size).map(at => {
+    limited_reason(depths, verdicts, context, limit, at) else reasons[at]
+  })
 }
 
 // How many of the matches before `end` are hidden.

@@ -8,12 +8,12 @@ must only panic explicitly
 part tree, tree_terms, entry_terms, proofs/tree, proofs/entries
 
 import ./reasons { is_match }
-import ./runs { measure_run }
+import ./runs { last_within, measure_run }
 import ./selection { Selection }
 import ./terms {
-  count_openable, filled, count_matches, includes_ancestors, is_above, is_gap, is_match_at,
-  is_in_branch, is_past, is_picked, is_raised, is_run_start, is_under_bar, limited_reason,
-  opened_reason, run_end, search_reasons,
+  after_opening, after_raising, count_openable, filled, count_matches, includes_ancestors, is_above,
+  is_gap, is_match_at, is_in_branch, is_past, is_picked, is_raised, is_run_start, is_under_bar,
+  limited_reason, opened_reason, run_end, search_reasons,
 }
 
 pub type Verdict = reasons.Verdict
@@ -134,11 +134,8 @@ pub fn Tree.open<Node: Copy>(
     found.selection is some(was) and result.selection is some(now) and every row in found.rows {
       if row.node is :hidden(run) and run.position == position {
         end = position + run.nodes
-        reasons = range_list(0, was.reasons.size).map(at => {
-          is_opened = is_picked(was.depths.value, was.verdicts.value, position, end, siblings, at)
-          if is_opened { some(opened_reason(was.verdicts.value, at)) } else { was.reasons[at] }
-        })
-
+        reasons =
+          after_opening(was.depths.value, was.verdicts.value, was.reasons, position, end, siblings)
         now.reasons == filled(was.depths.value, was.verdicts.value, reasons, was.fill_gaps)
       }
     }
@@ -170,11 +167,9 @@ pub fn Tree.show_more<Node: Copy>(self, found: Tree<Entry<Node>>, count: Size) -
   }
 
   claim if succeeds and found.selection is some(was) and result.selection is some(now) {
-    reasons = range_list(0, was.reasons.size).map(at => {
-      limited_reason(@depths(), was.verdicts.value, was.context, now.limit, at) else was.reasons[at]
-    })
-
-    now.reasons == filled(@depths(), was.verdicts.value, reasons, was.fill_gaps)
+    reasons =
+      after_raising(was.depths.value, was.verdicts.value, was.reasons, was.context, now.limit)
+    now.reasons == filled(was.depths.value, was.verdicts.value, reasons, was.fill_gaps)
   }
 
   @result_for(@selection_of(found).show_more(count).with_gaps_filled())
@@ -287,6 +282,7 @@ fn Tree.result_for<Node: Copy>(self, take selection: Selection) -> Tree<Entry<No
     entry: Entry<Node> = if selection.reasons[position] is some(reason) {
       :kept(Kept { node: row.node, reason, position })
     } else {
+      proof runs.run_has_whole_branches(selection.depths.value, selection.reasons, position)
       :hidden(
         measure_run(selection.depths.value, selection.verdicts.value, selection.reasons, position)
       )

@@ -39,16 +39,6 @@ spec fn row_of<Node>(rows: [Row<Entry<Node>>], position: Int, count: Int) -> Int
   }
 }
 
-// The last position before `end` whose node is no deeper than this, or -1.
-spec fn last_within(depths: [Size], depth: Int, end: Int) -> Int {
-  require 0 <= end <= depths.size
-  decreases end
-  claim -1 <= result < end and (result == -1 or depths[result] <= depth)
-  claim every at in result + 1..end { depths[at] > depth }
-
-  if end == 0 or depths[end - 1] <= depth { end - 1 } else { last_within(depths, depth, end - 1) }
-}
-
 internal proof fn placeholder_is_run<Node>(
   found: Tree<Entry<Node>>,
   tree: Tree<Node>,

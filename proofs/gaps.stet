@@ -12,25 +12,6 @@ spec fn is_filled_twin(plain: Tree<Entry<Int>>, filled: Tree<Entry<Int>>, tree: 
     and now.reasons == terms.filled(was.depths.value, was.verdicts.value, was.reasons, true)
 }
 
-// Filling the gaps of a plain search gives the reasons of a search with the option.
-proof fn reasons_are_filled(depths: [Size], verdicts: [Verdict], context: Context, limit: Size?) {
-  require depths.size == verdicts.size
-
-  spec plain = search_reasons(depths, verdicts, context, limit, false)
-  claim search_reasons(depths, verdicts, context, limit, true)
-    == terms.filled(depths, verdicts, plain, true)
-
-  prove plain
-    == range_list(0, depths.size).map(at => limited_reason(depths, verdicts, context, limit, at))
-}
-
-// Any later node of a run has a parent or a previous sibling in it.
-proof fn run_starts_once(depths: [Size], reasons: [Reason?], first: Int, at: Int) {
-  require 0 <= first <= at < reasons.size, depths.size == reasons.size
-  require every k in first..at + 1 { reasons[k] is none and depths[k] >= depths[first] }
-  claim at == first or not is_run_start(depths, reasons, at)
-}
-
 // Two rows that start at the same node also end together.
 proof fn row_lines_up(
   plain: Tree<Entry<Int>>,
@@ -50,10 +31,19 @@ proof fn row_lines_up(
     placeholder_is_run(plain, tree, was, index)
     if not is_gap(was.depths.value, was.verdicts.value, was.reasons, run.position) {
       prove every at in run.position..run.position + run.nodes { now.reasons[at] is none } by {
-        run_starts_once(was.depths.value, was.reasons, run.position, at)
+        runs.run_starts_once(was.depths.value, was.reasons, run.position, at)
       }
 
+      prove filled.rows[index].node is :hidden(_)
       placeholder_is_run(filled, tree, now, index)
+
+      // Both runs end at the same node, since filling hides none.
+      end = run.position + run.nodes
+      prove if end < was.reasons.size and was.reasons[end] is not none {
+        now.reasons[end] is not none
+      }
+
+      prove start(filled.rows[index].node) + span(filled.rows[index].node) >= end
       prove span(filled.rows[index].node) == run.nodes
     }
   }

@@ -2,6 +2,25 @@
 
 part of selection
 
+proof fn openable_splits(
+  depths: [Size],
+  verdicts: [Verdict],
+  depth: Int,
+  start: Int,
+  middle: Int,
+  end: Int,
+) {
+  require start <= middle <= end
+  decreases end - middle
+  claim count_openable(depths, verdicts, depth, start, end)
+    == count_openable(depths, verdicts, depth, start, middle)
+      + count_openable(depths, verdicts, depth, middle, end)
+
+  if middle < end {
+    openable_splits(depths, verdicts, depth, start, middle, end - 1)
+  }
+}
+
 spec fn is_no_lower(limit: Size?, other: Size?) -> Bool {
   if limit is some(most) { other is some(least) and least <= most } else { true }
 }

@@ -7,7 +7,15 @@ pub fn Selection.with_gaps_filled(take self) -> Selection {
   claim result.reasons.size == (old self).reasons.size
   claim result.is_filled_from(old self) and result.has_nothing_to_fill()
 
-  if @fill_gaps { fill(@depths.value, @verdicts.value, edit @reasons) }
+  if not @fill_gaps { return self }
+  fill(@depths.value, @verdicts.value, edit @reasons)
+  proof runs.filling_keeps_ancestors(@depths.value, @verdicts.value, (old self).reasons)
+  prove every at in 0..@reasons.size {
+    not is_gap(@depths.value, @verdicts.value, @reasons, at)
+  } by {
+    runs.filling_leaves_no_gap(@depths.value, @verdicts.value, (old self).reasons, at)
+  }
+
   self
 }
 
@@ -33,12 +41,19 @@ fn fill(depths: [Size], verdicts: [Verdict], edit reasons: List<Reason?>) {
 
     if reasons[at] is none {
       nodes = measure_run(depths, verdicts, reasons, at).nodes
+      prove at + nodes == run_end(depths, before, depths[at], at)
+      prove every other in at + 1..at + nodes { not is_run_start(depths, before, other) } by {
+        runs.run_starts_once(depths, before, at, other)
+      }
+
+      proof runs.run_follows_run(depths, before, at)
       if nodes == 1 and verdicts[at] is not :bar {
         reasons[at] = if is_match(verdicts[at]) { :matched } else { :filler }
       }
 
       at += nodes
     } else {
+      proof runs.run_follows_node(depths, before, at)
       at += 1
     }
   }

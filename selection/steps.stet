@@ -19,14 +19,8 @@ pub fn Selection.open(self, position: Int, siblings: Siblings) -> Selection fail
   claim if succeeds { @is_same_search(result) and result.limit == @limit }
   claim if succeeds {
     end = run_end(@depths.value, @reasons, @depths[position], position)
-    every at, reason in result.reasons {
-      reason
-        == if is_picked(@depths.value, @verdicts.value, position, end, siblings, at) {
-          opened_reason(@verdicts.value, at)
-        } else {
-          @reasons[at]
-        }
-    }
+    result.reasons
+      == after_opening(@depths.value, @verdicts.value, @reasons, position, end, siblings)
   }
 
   if not starts_run(@depths.value, @reasons, position) { fail NoPlaceholder { position } }
@@ -38,23 +32,24 @@ pub fn Selection.open(self, position: Int, siblings: Siblings) -> Selection fail
   from = if siblings is :last(count) { run.openable - count } else { 0 }
   to = if siblings is :first(count) { min(count, run.openable) } else { run.openable }
 
-  // So counting from either end of the run picks the same siblings.
-  prove every at in position..end {
-    count_openable(@depths.value, @verdicts.value, depth, position, end)
-      == count_openable(@depths.value, @verdicts.value, depth, position, at + 1)
-        + count_openable(@depths.value, @verdicts.value, depth, at + 1, end)
-  }
-
   var reasons = @reasons, number = 0
+  spec goal = after_opening(@depths.value, @verdicts.value, @reasons, position, end, siblings)
   for at in position..end {
     invariant number == count_openable(@depths.value, @verdicts.value, depth, position, at)
     invariant reasons.size == @reasons.size and every other, reason in reasons {
-      is_done =
-        other < at and is_picked(@depths.value, @verdicts.value, position, end, siblings, other)
-      reason == if is_done { opened_reason(@verdicts.value, other) } else { @reasons[other] }
+      reason == if other < at { goal[other] } else { @reasons[other] }
     }
 
-    if number == to { break }
+    if number >= to {
+      prove every later in at..end { goal[later] == @reasons[later] } by {
+        openable_splits(@depths.value, @verdicts.value, depth, position, at, later)
+        openable_splits(@depths.value, @verdicts.value, depth, position, later + 1, end)
+      }
+
+      break
+    }
+
+    proof openable_splits(@depths.value, @verdicts.value, depth, position, at + 1, end)
     if @depths[at] == depth and @verdicts[at] is not :bar {
       if number >= from {
         reasons[at] = if is_match(@verdicts[at]) { :matched } else { :opened }
@@ -71,11 +66,8 @@ pub fn Selection.show_more(self, count: Size) -> Selection {
   claim result.reasons.size == @reasons.size
   claim @is_same_search(result)
     and is_raised(result.limit, @limit, @verdicts.value, @reasons, count)
-  claim every at, reason in result.reasons {
-    reason
-      == (limited_reason(@depths.value, @verdicts.value, @context, result.limit, at)
-        else @reasons[at])
-  }
+  claim result.reasons
+    == after_raising(@depths.value, @verdicts.value, @reasons, @context, result.limit)
 
   limit = @raised_limit(count)
 
