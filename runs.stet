@@ -13,7 +13,7 @@ import ./tree_filter { Placeholder }
 pub fn starts_run(depths: [Size], reasons: [Reason?], position: Int) -> Bool {
   require depths.size == reasons.size
 
-  // So `open` stays in range. A user's release doesn't get that from the longer claim.
+  // For a user's build.
   claim if result { 0 <= position < reasons.size and reasons[position] is none }
 
   claim result == is_run_start(depths, reasons, position)
@@ -34,8 +34,7 @@ pub fn measure_run(
   require depths.size == reasons.size, verdicts.size == reasons.size
   require position < reasons.size, reasons[position] is none
 
-  // So `result_for` always moves on, and stays in range. This is kept short, since a user's
-  // `stet add` and `stet release` don't get that from the longer claims.
+  // For a user's build.
   claim 0 < result.nodes <= reasons.size - position
 
   spec stop = run_end(depths, reasons, depths[position], position)

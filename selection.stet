@@ -44,8 +44,7 @@ pub fn Selection.new(
   require depths.size == verdicts.size
   proved require bars_whole_branches(depths, verdicts)
 
-  // Each function here claims its result's size separately, since a user's `stet add` and
-  // `stet release` don't get that from the longer claims.
+  // For a user's build.
   claim result.reasons.size == (old depths).size
 
   claim result.depths.value == old depths and result.verdicts.value == old verdicts

@@ -57,7 +57,7 @@ pub fn Tree.from_nested<Node>(roots: [Node], children: fn(Node) -> [Node]) -> Tr
   while pending.pop() is some(row) {
     invariant is_tree(rows) and can_follow(pending, deepest_after(rows))
 
-    // So no depth overflows. `stet add` needs this said plainly.
+    // For a user's build.
     invariant every next in pending { next.depth <= rows.size }
 
     // With the stack after them, the rows make a tree that's right as far as it has been walked.
@@ -71,7 +71,7 @@ pub fn Tree.from_nested<Node>(roots: [Node], children: fn(Node) -> [Node]) -> Tr
     for at, child in reverse nodes {
       invariant is_stacked(pending, waiting, nodes[at..], row.depth + 1)
 
-      // So no depth overflows.
+      // For a user's build.
       invariant every next in pending { next.depth <= rows.size + 1 }
 
       pending.push(Row { depth: row.depth + 1, node: child })
@@ -123,7 +123,7 @@ pub fn Tree.from_links<Node: Key + Copy + Owned, E>(
   while pending.pop() is some(row) {
     invariant is_tree(rows) and can_follow(pending, deepest_after(rows))
 
-    // So no depth overflows. `stet add` needs this said plainly.
+    // For a user's build.
     invariant every next in pending { next.depth <= rows.size }
 
     // So the path is long enough to hold all of this row's ancestors.
@@ -164,7 +164,7 @@ pub fn Tree.from_links<Node: Key + Copy + Owned, E>(
     for at, child in reverse linked {
       invariant is_stacked(pending, waiting, linked[at..], row.depth + 1)
 
-      // So no depth overflows.
+      // For a user's build.
       invariant every next in pending { next.depth <= rows.size + 1 }
 
       pending.push(Row { depth: row.depth + 1, node: child })

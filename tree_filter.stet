@@ -3,6 +3,10 @@
 
 pub module
 
+// A user's `stet add` and `stet release` prove the package's guards again, and only learn from
+// short claims. So a size or a range that a longer claim implies is sometimes stated by itself too,
+// under the comment "For a user's build". Without those, `stet prove` would still pass here, but a
+// program that says `must not panic` might not be released.
 must only panic explicitly
 
 part tree, tree_terms, entry_terms, proofs/tree, proofs/entries
@@ -184,6 +188,8 @@ OtherTree is Shown {
 
 fn Tree.selection_of(self, found: Tree<Entry<Node>>) -> read Selection fails OtherTree {
   from found
+
+  // For a user's build.
   claim if succeeds { result.reasons.size == @rows.size }
 
   some(earlier) = found.selection else fail OtherTree {}

@@ -4,7 +4,9 @@ part of selection
 
 // Returns the same selection, with its gaps filled if the search asked for that.
 pub fn Selection.with_gaps_filled(take self) -> Selection {
+  // For a user's build.
   claim result.reasons.size == (old self).reasons.size
+
   claim result.is_filled_from(old self) and result.has_nothing_to_fill()
 
   if not @fill_gaps { return self }
@@ -24,7 +26,6 @@ pub fn Selection.with_gaps_filled(take self) -> Selection {
 fn fill(depths: [Size], verdicts: [Verdict], edit reasons: List<Reason?>) {
   require depths.size == reasons.size, verdicts.size == reasons.size
   proved require includes_ancestors(depths, reasons)
-  claim reasons.size == depths.size
   claim reasons == filled(depths, verdicts, old reasons, true)
 
   spec before = reasons

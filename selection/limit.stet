@@ -6,7 +6,10 @@ part of selection
 fn select(depths: [Size], verdicts: [Verdict], context: Context, limit: Size?) -> List<Reason?> {
   require depths.size == verdicts.size
   proved require bars_whole_branches(depths, verdicts)
+
+  // For a user's build.
   claim result.size == depths.size
+
   claim includes_ancestors(depths, result)
   claim every at, reason in result {
     reason == limited_reason(depths, verdicts, context, limit, at)
@@ -23,7 +26,9 @@ fn select(depths: [Size], verdicts: [Verdict], context: Context, limit: Size?) -
 
 // Turns the matches that are past the limit into skipped nodes.
 fn within_limit(verdicts: [Verdict], limit: Size?) -> List<Verdict> {
+  // For a user's build.
   claim result.size == verdicts.size
+
   claim result == up_to(verdicts, limit)
 
   var limited = copy verdicts, earlier: Size = 0

@@ -13,7 +13,9 @@ NoPlaceholder is Shown {
 }
 
 pub fn Selection.open(self, position: Int, siblings: Siblings) -> Selection fails NoPlaceholder {
+  // For a user's build.
   claim if succeeds { result.reasons.size == @reasons.size }
+
   claim succeeds == is_run_start(@depths.value, @reasons, position)
   claim if fails NoPlaceholder(refused) { refused.position == position }
   claim if succeeds { @is_same_search(result) and result.limit == @limit }
@@ -63,7 +65,9 @@ pub fn Selection.open(self, position: Int, siblings: Siblings) -> Selection fail
 }
 
 pub fn Selection.show_more(self, count: Size) -> Selection {
+  // For a user's build.
   claim result.reasons.size == @reasons.size
+
   claim @is_same_search(result)
     and is_raised(result.limit, @limit, @verdicts.value, @reasons, count)
   claim result.reasons

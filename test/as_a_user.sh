@@ -1,6 +1,5 @@
 #!/bin/sh
-# Adds the package to a new project, and releases some programs there. A user's build proves the
-# package's guards again with less help from its claims, so it can fail where `stet prove` passes.
+# Adds the package to a new project, and releases some programs there.
 set -eu
 
 . test/new_project.sh

@@ -1,6 +1,6 @@
 #!/bin/sh
-# Checks that every guard in the package is proved by `stet check` alone. `stet prove` also accepts
-# one that needs a long claim, but a user's release under `must not panic` may then refuse it.
+# Checks that every guard in the package is proved by `stet check` alone. If one isn't, add a short
+# claim "for a user's build", as the top of tree_filter.stet explains.
 set -eu
 
 checked=$(stet check -v tree_filter.stet 2>&1) || { echo "$checked"; exit 1; }
