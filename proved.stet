@@ -5,13 +5,11 @@ part proofs/proved, proofs/search, proofs/gaps
 
 import ./runs
 import ./selection { Selection }
-import ./terms {
-  is_above, is_gap, is_match_at, is_in_branch, is_run_start, limited_reason, search_reasons,
-}
+import ./terms { is_above, is_gap, is_in_branch, is_match_at, search_reasons }
 import ./tree_filter {
-  Context, Entry, Placeholder, Reason, Row, Siblings, Tree, Verdict, children_in, covers, family,
-  family_skips, gaps_are_filled, has_longest_runs, has_no_gaps, is_faithful, is_later, is_result,
-  matches_in, placeholder_is_run, roots_in, shows, span, start,
+  Context, Entry, Row, Siblings, Tree, Verdict, children_in, covers, family, family_skips,
+  gaps_are_filled, has_longest_runs, has_no_gaps, is_faithful, is_later, is_result, matches_in,
+  placeholder_is_run, roots_in, shows, span, start,
 }
 
 pub data Topic { id: Int, subtopics: List<Topic> }

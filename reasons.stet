@@ -4,7 +4,7 @@
 part proofs/reasons
 
 import ./terms {
-  count_openable, are_near, bars_whole_branches, includes_ancestors, is_above, is_match_at,
+  are_near, bars_whole_branches, count_openable, includes_ancestors, is_above, is_match_at,
   true_reason,
 }
 

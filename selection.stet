@@ -8,10 +8,9 @@ part selection/limit, selection/steps, selection/filling, proofs/selection
 import ./reasons { Context, Reason, Verdict, ancestors_have_reasons, find_reasons, is_match }
 import ./runs { measure_run, starts_run }
 import ./terms {
-  after_opening, after_raising, count_openable, are_near, bars_whole_branches, filled, gap_reason,
-  count_hidden_matches, count_matches, includes_ancestors, is_above, is_gap, is_match_at, is_past,
-  is_picked, is_raised, is_run_start, is_justified, limited_reason, opened_reason, run_end,
-  search_reasons, up_to,
+  after_opening, after_raising, are_near, bars_whole_branches, count_hidden_matches, count_matches,
+  count_openable, filled, gap_reason, includes_ancestors, is_gap, is_justified, is_match_at,
+  is_raised, is_run_start, limited_reason, run_end, search_reasons, up_to,
 }
 
 // Each list has an item for every node of the original tree. The results that come from one search

@@ -11,13 +11,12 @@ must only panic explicitly
 
 part tree, tree_terms, entry_terms, proofs/tree, proofs/entries
 
-import ./reasons { is_match }
+import ./reasons
 import ./runs { last_within, measure_run }
 import ./selection { Selection }
 import ./terms {
-  after_opening, after_raising, count_openable, filled, count_matches, includes_ancestors, is_above,
-  is_gap, is_match_at, is_in_branch, is_past, is_picked, is_raised, is_run_start, is_under_bar,
-  limited_reason, opened_reason, run_end, search_reasons,
+  after_opening, after_raising, count_matches, count_openable, filled, is_above, is_in_branch,
+  is_past, is_raised, is_run_start, is_under_bar, run_end,
 }
 
 pub type Verdict = reasons.Verdict

@@ -86,7 +86,7 @@ pub fn Selection.show_more(self, count: Size) -> Selection {
 
   var reasons = select(@depths.value, @verdicts.value, @context, limit)
 
-  // So this only brings back the nodes that were opened.
+  // So this only brings back the nodes that were opened, or that filled a gap.
   for at, earlier in @reasons {
     if reasons[at] is none { reasons[at] = earlier }
   }

@@ -1,6 +1,6 @@
 // Compares the package with a slow model, which recurses over nested nodes.
 import tree_filter { Context, Entry, Kept, NoPlaceholder, Placeholder, Reason, Row, Siblings, Tree }
-import ./topics { DrawnNode, Few, Topic, has_match, matches_in, is_match, size_of }
+import ./topics { DrawnNode, Few, Topic, has_match, is_match, matches_in, size_of }
 
 fn is_beside_match(topic: Topic, family: [Topic], context: Context) -> Bool {
   openable = family.filter(each => each.verdict != :bar)
