@@ -114,7 +114,6 @@ pub fn search_both_ways(
   filled = tree.filter(test, context, limit, fill_gaps: true)
   prove plain.selection is some(was)
     and was.reasons == search_reasons(was.depths.value, was.verdicts.value, context, limit)
-  prove is_filled_twin(plain, filled, tree)
   proof rows_line_up(plain, filled, tree, plain.rows.size)
   Searches { plain, filled }
 }

@@ -46,7 +46,6 @@ pub fn measure_run(
   depth = depths[position]
   var siblings: Size = 0, matches: Size = 0, openable: Size = 0, end = position
   while end < reasons.size and reasons[end] is none and depths[end] >= depth {
-    invariant position <= end <= stop
     invariant siblings == depths[position..end].count_of(depth)
 
     if is_match(verdicts[end]) { matches += 1 }

@@ -58,7 +58,6 @@ internal proof fn placeholder_is_run<Node>(
     and end == run_end(depths, reasons, depths[first], first)
 
   if index + 1 < found.rows.size {
-    prove start(found.rows[index + 1].node) == end
     prove depths[end] < depths[first] or reasons[end] is not none
   }
 
@@ -70,9 +69,7 @@ internal proof fn placeholder_is_run<Node>(
       if before.node is :hidden(_) {
         // That run is deeper, so it's below `previous`, by way of its parent, which is shown.
         placeholder_is_run(found, tree, selected, index - 1)
-        prove previous < start(before.node)
         parent = last_within(depths, before.depth, start(before.node))
-        prove reasons[parent] is not none
         prove previous == parent or is_above(depths, previous, parent)
       } else {
         prove previous == first - 1 or is_above(depths, previous, first - 1)
@@ -103,16 +100,12 @@ proof fn placeholders_are_runs<Node>(
 
   if is_run_start(depths, reasons, position) {
     row = found.rows[row_of(found.rows, position, found.rows.size)]
-    prove start(row.node) <= position < start(row.node) + span(row.node)
-    prove row.node is :hidden(_)
 
     // Any later node of the run would have a parent or a previous sibling in it.
     previous = last_within(depths, depths[position], position)
     if start(row.node) < position {
       prove start(row.node) <= previous and reasons[previous] is none
     }
-
-    prove start(row.node) == position
   }
 }
 

@@ -34,17 +34,7 @@ proof fn row_lines_up(
         runs.run_starts_once(was.depths.value, was.reasons, run.position, at)
       }
 
-      prove filled.rows[index].node is :hidden(_)
       placeholder_is_run(filled, tree, now, index)
-
-      // Both runs end at the same node, since filling hides none.
-      end = run.position + run.nodes
-      prove if end < was.reasons.size and was.reasons[end] is not none {
-        now.reasons[end] is not none
-      }
-
-      prove start(filled.rows[index].node) + span(filled.rows[index].node) >= end
-      prove span(filled.rows[index].node) == run.nodes
     }
   }
 }

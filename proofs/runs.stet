@@ -25,20 +25,7 @@ pub proof fn run_has_whole_branches(depths: [Size], reasons: [Reason?], start: I
   }
 }
 
-// A hidden node starts a run if it follows a node that's shown.
-pub proof fn run_follows_node(depths: [Size], reasons: [Reason?], at: Int) {
-  require includes_ancestors(depths, reasons), 0 <= at < reasons.size, reasons[at] is not none
-  claim if at + 1 < reasons.size and reasons[at + 1] is none {
-    is_run_start(depths, reasons, at + 1)
-  }
-
-  if at + 1 < reasons.size {
-    previous = last_within(depths, depths[at + 1], at + 1)
-    prove previous == -1 or previous == at or is_above(depths, previous, at)
-  }
-}
-
-// So does one that follows a whole run.
+// A hidden node that follows a whole run starts another.
 pub proof fn run_follows_run(depths: [Size], reasons: [Reason?], start: Int) {
   require includes_ancestors(depths, reasons), is_run_start(depths, reasons, start)
 
@@ -61,8 +48,6 @@ pub proof fn run_starts_once(depths: [Size], reasons: [Reason?], start: Int, at:
   require 0 <= start <= at < reasons.size, depths.size == reasons.size
   require every k in start..at + 1 { reasons[k] is none and depths[k] >= depths[start] }
   claim at == start or not is_run_start(depths, reasons, at)
-
-  if start < at { prove last_within(depths, depths[at], at) >= start }
 }
 
 // Every ancestor of a run is shown.
@@ -70,12 +55,6 @@ proof fn run_has_ancestors(depths: [Size], reasons: [Reason?], top: Int, at: Int
   require includes_ancestors(depths, reasons), 0 <= top < at < depths.size
   claim if is_run_start(depths, reasons, at) and is_above(depths, top, at) {
     reasons[top] is not none
-  }
-
-  if is_run_start(depths, reasons, at) and is_above(depths, top, at) {
-    previous = last_within(depths, depths[at], at)
-    prove top <= previous and reasons[previous] is not none
-    prove top == previous or is_above(depths, top, previous)
   }
 }
 
@@ -105,25 +84,4 @@ pub proof fn filling_leaves_no_gap(
 
   spec after = filled(depths, verdicts, reasons, true)
   claim not is_gap(depths, verdicts, after, at)
-
-  if is_gap(depths, verdicts, after, at) {
-    prove reasons[at] is none and not is_gap(depths, verdicts, reasons, at)
-
-    // Neither its previous sibling nor the next node was a gap, since this one was hidden.
-    previous = last_within(depths, depths[at], at)
-    if previous >= 0 {
-      prove after[previous] is not none
-      if reasons[previous] is none {
-        prove is_gap(depths, verdicts, reasons, previous)
-        prove previous + 1 == at or is_above(depths, previous, previous + 1)
-        prove reasons[previous + 1] is none and depths[previous + 1] >= depths[previous]
-      }
-
-      prove reasons[previous] is not none
-    }
-
-    prove is_run_start(depths, reasons, at)
-    prove at + 1 < reasons.size and reasons[at + 1] is none and depths[at + 1] >= depths[at]
-    run_starts_once(depths, reasons, at, at + 1)
-  }
 }

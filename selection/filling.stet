@@ -31,7 +31,6 @@ fn fill(depths: [Size], verdicts: [Verdict], edit reasons: List<Reason?>) {
   spec before = reasons
   var at: Size = 0
   while at < reasons.size {
-    invariant at <= reasons.size and reasons.size == before.size
     invariant every other, reason in reasons {
       is_filled = other < at and is_gap(depths, verdicts, before, other)
       reason == if is_filled { gap_reason(verdicts, other) } else { before[other] }
@@ -42,7 +41,6 @@ fn fill(depths: [Size], verdicts: [Verdict], edit reasons: List<Reason?>) {
 
     if reasons[at] is none {
       nodes = measure_run(depths, verdicts, reasons, at).nodes
-      prove at + nodes == run_end(depths, before, depths[at], at)
       prove every other in at + 1..at + nodes { not is_run_start(depths, before, other) } by {
         runs.run_starts_once(depths, before, at, other)
       }
@@ -54,7 +52,6 @@ fn fill(depths: [Size], verdicts: [Verdict], edit reasons: List<Reason?>) {
 
       at += nodes
     } else {
-      proof runs.run_follows_node(depths, before, at)
       at += 1
     }
   }
