@@ -8,6 +8,23 @@ cd "$project"
 stet new . tool empty
 stet add "$package" local/tree_filter >added.txt 2>&1 || { cat added.txt; exit 1; }
 
+# Prints one of the package's files, with its imports as they'd be in this project.
+as_a_user() {
+  sed -e 's|^import tree_filter|import local/tree_filter|' \
+    -e 's|^import ../tests/outlines|import ./outlines|' "$package/$1"
+}
+
+# Releases the package's program $1.stet here, runs it with any other arguments, and checks that it
+# prints $1.txt.
+check_program() {
+  program=$1
+  shift
+  as_a_user "$program.stet" >src/main.stet
+  stet release
+  out/main "$@" >printed.txt
+  diff "$package/$program.txt" printed.txt
+}
+
 # Prints the Nth block in README.md that's marked with this language.
 readme_block() {
   awk -v start='```'"$1" -v nth="$2" \

@@ -1,0 +1,1 @@
+tea matched; Cup filler; Pot opened

@@ -1,0 +1,7 @@
+list a
+list b
+list c
+test a
+test b
+test c
+2 under the root
