@@ -113,63 +113,7 @@ whole value. And an id with several parents is only hidden under those that are 
 everywhere, bar the id itself.
 
 ## Limits, opening and showing more
-```stet
-import local/tree_filter { Entry, Tree }
-
-data Item { name: Text, items: List<Item> = [] }
-
-fn shelf(name: Str, products: [Str]) -> Item {
-  Item { name, items: products.map(product => Item { name: product }) }
-}
-
-fn print(title: Str, found: Tree<Entry<read Item>>) {
-  Console.print("{title}, of {found.total_matches()} matches:")
-  for row in found.rows {
-    label = match row.node {
-      :kept(kept) => "{kept.node.name} ({kept.reason})"
-      :hidden(run) => "... {run.nodes} hidden at {run.position}, {run.matches} matching"
-    }
-
-    Console.print("  ".repeat(row.depth + 1) + label)
-  }
-}
-
-fn main() {
-  catalog: List<Item> = [
-    shelf("Drinks", ["Green tea", "Water", "Black tea"]),
-    shelf("Kitchen", ["Pans", "Glass teapot"]),
-  ]
-
-  tree = Tree.from_nested(catalog, item => item.items)
-  first = tree.filter(item => if item.name.contains("tea") { :keep } else { :skip }, limit: 1)
-  print("The first", first)
-
-  // The reader clicks on the placeholder at position 4, and then asks for one more match.
-  opened = tree.open(first, 4)
-  print("Opened", opened)
-  print("One more", tree.show_more(opened, 1))
-}
-```
-```text
-The first, of 3 matches:
-  Drinks (ancestor)
-    Green tea (matched)
-    ... 2 hidden at 2, 1 matching
-  ... 3 hidden at 4, 1 matching
-Opened, of 3 matches:
-  Drinks (ancestor)
-    Green tea (matched)
-    ... 2 hidden at 2, 1 matching
-  Kitchen (opened)
-    ... 2 hidden at 5, 1 matching
-One more, of 3 matches:
-  Drinks (ancestor)
-    Green tea (matched)
-    ... 1 hidden at 2, 0 matching
-    Black tea (matched)
-  Kitchen (opened)
-    ... 2 hidden at 5, 1 matching
-```
+[examples/steps.stet](examples/steps.stet) shows how.
 
 **With a `limit`,** the first that many matches in reading order are shown with their ancestors, context
 and kept branches. A later match brings nothing with it. It's shown only where a skipped node would
@@ -202,27 +146,7 @@ marks and bars. So when your data changes, search again.
 A row that says "... 1 hidden" takes as much room as the node would. With `fill_gaps: true`, a
 placeholder for just one node gives way to that node, at the same depth and position. It's off by default.
 
-```stet
-import local/tree_filter { Row, Tree }
-
-fn main() {
-  names: List<Text> = ["Cocoa", "Green tea", "Juice", "Water", "Black tea"]
-  tree = Tree.from_rows(names.map(name => Row<Text> { depth: 0, node: name }))
-  found = tree.filter(name => if name.contains("tea") { :keep } else { :skip }, fill_gaps: true)
-  for row in found.rows {
-    match row.node {
-      :kept(kept) => Console.print("{kept.node} ({kept.reason})")
-      :hidden(run) => Console.print("... {run.nodes} hidden")
-    }
-  }
-}
-```
-```text
-Cocoa (filler)
-Green tea (matched)
-... 2 hidden
-Black tea (matched)
-```
+[examples/filling_gaps.stet](examples/filling_gaps.stet) shows how.
 
 - A placeholder for two or more nodes stays, even if they're one sibling and its child.
 - A filler brings nothing with it. It's no placeholder, so opening it fails with `NoPlaceholder`.
@@ -241,39 +165,7 @@ the depth.
 Instead, replace each node with just the fields that you show, and compare those rows. That ignores
 what's in the hidden nodes, and its time grows in step with the rows.
 
-```stet
-import local/tree_filter { Entry, Kept, Row, Tree }
-
-data Item { name: Text, items: List<Item> = [] }
-
-// The same rows, with a name in place of each item and all that it holds.
-fn shown(found: Tree<Entry<read Item>>) -> List<Row<Entry<Text>>> {
-  found.rows.map(row => {
-    entry: Entry<Text> = match row.node {
-      :kept(Kept { node, reason, position }) => :kept(Kept { node: node.name, reason, position })
-      :hidden(run) => :hidden(run)
-    }
-
-    Row { depth: row.depth, node: entry }
-  })
-}
-
-fn search(catalog: [Item]) -> Tree<Entry<read Item>> {
-  tree = Tree.from_nested(catalog, item => item.items)
-  tree.filter(item => if item.name.contains("tea") { :keep } else { :bar })
-}
-
-fn main() {
-  secret: List<Item> = [Item { name: "tea", items: [Item { name: "Secret" }] }]
-  private: List<Item> = [Item { name: "tea", items: [Item { name: "Private" }] }]
-  Console.print("Equal rows: {search(secret).rows == search(private).rows}")
-  Console.print("Show the same: {shown(search(secret)) == shown(search(private))}")
-}
-```
-```text
-Equal rows: false
-Show the same: true
-```
+[examples/comparing.stet](examples/comparing.stet) shows how.
 
 Placeholders are still compared, with their counts. If your nodes hold nothing but what you show, as
 numbers and text do, you can compare `rows` as they are.
@@ -287,32 +179,7 @@ them, its `total_matches()` is 0, with no failure. `open` and `show_more` refuse
 - **To go on opening or showing more,** keep the result itself in memory. Or else repeat the search on the
   same tree, with the same test and options, and then repeat its steps in order.
 
-```stet
-import local/tree_filter { Entry, Row, Tree }
-
-// The sum is an i128 so that no rows can overflow it, which `must not panic` asks for.
-fn total_in(rows: [Row<Entry<Text>>]) -> i128 {
-  rows.sum(row => match row.node {
-    :kept(kept) => i128(if kept.reason == :matched { 1 } else { 0 })
-    :hidden(run) => i128(run.matches)
-  })
-}
-
-fn main() {
-  names: List<Text> = ["a", "b", "c"]
-  tree = Tree.from_rows(names.map(name => Row<Text> { depth: 0, node: name }))
-  found = tree.filter(_ => :keep, limit: 1)
-  saved = Tree.from_rows(found.rows)
-  Console.print("The result reports {found.total_matches()}")
-  Console.print("A tree of its rows reports {saved.total_matches()}")
-  Console.print("Its rows add up to {total_in(saved.rows)}")
-}
-```
-```text
-The result reports 3
-A tree of its rows reports 0
-Its rows add up to 3
-```
+[examples/saved_rows.stet](examples/saved_rows.stet) shows how.
 
 With a nested tree, save just the fields that you show, as `shown` gives them
 [above](#comparing-what-two-results-show). A kept node still holds any barred children.

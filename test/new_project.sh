@@ -24,10 +24,3 @@ check_program() {
   out/main "$@" >printed.txt
   diff "$package/$program.txt" printed.txt
 }
-
-# Prints the Nth block in README.md that's marked with this language.
-readme_block() {
-  awk -v start='```'"$1" -v nth="$2" \
-    '$0 == start && ++seen == nth { on = 1; next } on && $0 == "```" { exit } on' \
-    "$package/README.md"
-}

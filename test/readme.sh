@@ -1,5 +1,5 @@
 #!/bin/sh
-# Releases README.md's first three examples in a new project, and checks that they print what it says.
+# Releases each example in README.md in a new project, and checks that it prints what it says.
 set -eu
 
 . test/new_project.sh
@@ -7,9 +7,17 @@ set -eu
 # README.md accounts for these two.
 grep -F 'has 2 loops that may not terminate' added.txt || { cat added.txt; exit 1; }
 
-for nth in 1 2 3; do
-  readme_block stet $nth >src/main.stet
-  readme_block text $nth >expected.txt
+# Each stet block is a program, and the text block after it is what that prints.
+mkdir blocks
+awk '
+  $0 == "```stet" { file = "blocks/line" NR ".stet"; printed = "blocks/line" NR ".txt"; next }
+  $0 == "```text" { file = printed; next }
+  $0 == "```" { file = "" }
+  file { print >file }
+' "$package/README.md"
+
+for block in blocks/*.stet; do
+  cp "$block" src/main.stet
   stet release
-  out/main | diff expected.txt -
+  out/main | diff "${block%.stet}.txt" -
 done

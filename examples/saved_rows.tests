@@ -1,13 +1,5 @@
-#!/bin/sh
-# Releases README.md's example of rows that were saved, with tests of its function `total_in`.
-set -eu
-
-. test/new_project.sh
-
-{ echo 'must not panic'; readme_block stet 5; } >src/main.stet
-readme_block text 5 >expected.txt
-cat >src/main.tests <<'END'
-import local/tree_filter { Context, Kept, OtherTree, Placeholder, Siblings, Verdict }
+import tree_filter { Context, Kept, OtherTree, Placeholder, Siblings, Verdict }
+import ../tests/topics { DrawnNode, Few }
 
 test "a tree that's made from a result's rows forgets the search, but the rows give its total" {
   names: List<Text> = ["a", "b", "c"]
@@ -25,23 +17,22 @@ test "a tree that's made from a result's rows forgets the search, but the rows g
   expect total_in(saved.rows) == 3
 }
 
-type Few = Int where 0 <= it <= 2
-data Step { climb: Few, verdict: Verdict }
-data Search { steps: List<Step>, before: Few, after: Few, below: Few, limit: Few?, fill_gaps: Bool }
+data Search {
+  drawn: List<DrawnNode>,
+  before: Few,
+  after: Few,
+  below: Few,
+  limit: Few?,
+  fill_gaps: Bool,
+}
 
 // To open, a click picks one of the placeholders by number.
 type Click = open(u8, Siblings) | more(Few)
 
 // Each node is the name of its verdict.
 fn Search.tree(self) -> Tree<Text> {
-  var rows = List<Row<Text>>(), deepest: Size = 0
-  for step in @steps {
-    depth: Size = max(deepest - step.climb, 0)
-    rows.push(Row { depth, node: step.verdict.name })
-    deepest = depth + 1
-  }
-
-  Tree.from_rows(rows)
+  rows = topics.reading_order(topics.from_drawn(@drawn), 0)
+  Tree.from_rows(rows.map(row => Row<Text> { depth: row.depth, node: row.node.verdict.name }))
 }
 
 fn clicked(tree: Tree<Text>, found: Tree<Entry<Text>>, click: Click) -> Tree<Entry<Text>> {
@@ -53,17 +44,22 @@ fn clicked(tree: Tree<Text>, found: Tree<Entry<Text>>, click: Click) -> Tree<Ent
   }
 }
 
-test "the rows give the total, after any search and any steps" (search: Search, clicks: List<Click>) {
+test "the rows give the total, after any search and any steps" (
+  search: Search,
+  clicks: List<Click>,
+) {
   tree = search.tree()
   context = Context { before: search.before, after: search.after, below: search.below }
-  var found = tree.filter(name => {
-    Verdict.from_name(name) else panic("it's the name of its verdict")
-  }, context, search.limit, search.fill_gaps)
+  var found = tree.filter(
+    name => {
+      Verdict.from_name(name) else panic("it's the name of its verdict")
+    },
+    context,
+    search.limit,
+    search.fill_gaps,
+  )
 
   total = found.total_matches()
   for click in clicks { found = clicked(tree, found, click) }
   expect total_in(Tree.from_rows(found.rows).rows) == total
 }
-END
-stet release
-out/main | diff expected.txt -

@@ -1,0 +1,2 @@
+Equal rows: false
+Show the same: true

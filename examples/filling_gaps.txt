@@ -1,0 +1,4 @@
+Cocoa (filler)
+Green tea (matched)
+... 2 hidden
+Black tea (matched)
