@@ -8,11 +8,8 @@ cd "$project"
 stet new . tool empty
 stet add "$package" local/tree_filter >added.txt 2>&1 || { cat added.txt; exit 1; }
 
-# Prints one of the package's files, with its imports as they'd be in this project.
-as_a_user() {
-  sed -e 's|^import tree_filter|import local/tree_filter|' \
-    -e 's|^import ../tests/outlines|import ./outlines|' "$package/$1"
-}
+# Prints one of the package's files, importing the package by the name that it has here.
+as_a_user() { sed 's|^import tree_filter|import local/tree_filter|' "$package/$1"; }
 
 # Releases the package's program $1.stet here, runs it with any other arguments, and checks that it
 # prints $1.txt.

@@ -3,7 +3,7 @@
 
 must not panic
 
-import tree_filter { Context, Row, Siblings, Tree, Verdict }
+import local/tree_filter { Context, Row, Siblings, Tree, Verdict }
 
 data Item { name: Text, items: List<Item> = [] }
 data BadArgument { at: Size }

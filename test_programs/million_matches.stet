@@ -1,5 +1,5 @@
 // A result can outlive its tree and be compared, and a million matches can be paged through.
-import tree_filter { Entry, NoPlaceholder, Row, Tree }
+import local/tree_filter { Entry, NoPlaceholder, Row, Tree }
 
 fn numbered(size: Size) -> Tree<Text> {
   Tree.from_rows(List.filled_by(size, id => Row { depth: min(id, 1), node: "{id}" }))

@@ -2,8 +2,8 @@
 
 must not panic
 
-import tree_filter { Tree }
-import ../tests/outlines { written }
+import local/tree_filter { Tree }
+import ./outlines { written }
 
 data Item { name: Text, items: List<Item> = [] }
 

@@ -2,8 +2,8 @@
 
 must not panic
 
-import tree_filter { NoPlaceholder, Row, Tree }
-import ../tests/outlines { written }
+import local/tree_filter { NoPlaceholder, Row, Tree }
+import ./outlines { written }
 
 fn main() {
   ids: List<Int> = [1, 2, 3]

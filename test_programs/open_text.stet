@@ -2,8 +2,8 @@
 
 must not panic
 
-import tree_filter { Row, Tree }
-import ../tests/outlines { written }
+import local/tree_filter { Row, Tree }
+import ./outlines { written }
 
 fn main() {
   names: List<Text> = ["tea", "Cup", "Pot"]

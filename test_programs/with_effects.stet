@@ -1,5 +1,5 @@
 // The ids are Text, and the closures use a port.
-import tree_filter { Row, Tree }
+import local/tree_filter { Row, Tree }
 
 data Branch { count: Size, branches: List<Branch> }
 
